@@ -1,0 +1,60 @@
+// The pipeline joins the watermark to the ledger. Other files can change it only by giving it a
+// message or letting a second pass, so the claims here cover all that the page can do to it.
+import ./ledger { Correction, Final, Ledger, Outcome }
+import ./sales { Message, Seconds, Store }
+import ./watermark { Policy, Watermark }
+
+pub type Pipeline { pub readonly watermark: Watermark, pub readonly ledger: Ledger }
+  // A minute is final exactly when the watermark has reached its end.
+  claim @ledger.finals.size == @watermark.time / 60
+
+pub fn Pipeline.new() -> Pipeline { Pipeline { watermark: Watermark(), ledger: Ledger() } }
+
+pub fn Pipeline.now(self) -> Seconds { @watermark.now }
+
+// Returns what became of the sale, or none for a heartbeat.
+pub fn Pipeline.receive(edit self, message: Message) -> Outcome? {
+  claim @watermark.time == old @watermark.time and @ledger.finals == old @ledger.finals
+
+  // No sale is turned away, however late it is, and none is forgotten or made up.
+  claim if message is :sale(sale) { @ledger.counted.has(sale.id) }
+  claim every id, sale in old @ledger.counted { @ledger.counted.get(id) == sale }
+  claim every id, sale in @ledger.counted {
+    (old @ledger.counted).has(id) or message == :sale(sale)
+  }
+
+  // Whoever has read a final total never sees it change without a new correction that says how.
+  claim every minute in 0..@ledger.finals.size {
+    (before, after) = ((old @ledger).total(minute), @ledger.total(minute))
+    if before != after {
+      message is :sale(sale)
+        and sale.minute() == minute
+        and @ledger.corrections
+          == old @ledger.corrections + [Correction { sale, at: @now(), before, after }]
+    }
+  }
+
+  @watermark.hear(message.sender(), message.stamp())
+  :sale(sale) = message else return none
+  @ledger.record(sale, @watermark.now)
+}
+
+// Lets one second pass, and calls final each minute that the watermark has left behind.
+pub fn Pipeline.tick(edit self, policy: Policy) {
+  claim @watermark.time >= old @watermark.time
+  claim every store: Store {
+    source = @watermark.source(store)
+    source.is_idle or @watermark.time <= max(old @watermark.time, source.latest - policy.wait)
+  }
+
+  // No minute is called final while it's still going on.
+  claim 60 * @ledger.finals.size <= @now()
+
+  // Time alone changes no total, and nothing that has been reported.
+  claim every minute: Int { @ledger.total(minute) == (old @ledger).total(minute) }
+  claim @ledger.counted == old @ledger.counted and @ledger.corrections == old @ledger.corrections
+  claim every minute, first in old @ledger.finals { @ledger.finals.get(minute) == first }
+
+  @watermark.tick(policy)
+  while @ledger.finals.size < @watermark.time / 60 { @ledger.finalize_next(@watermark.now) }
+}

@@ -1,0 +1,72 @@
+import ./sales { Sale }
+
+const policy = Policy { wait: 10, idle_after: 600 }
+
+fn pass(edit pipeline: Pipeline, seconds: Int, rules: Policy = policy) {
+  for _ in 0..seconds { pipeline.tick(rules) }
+}
+
+fn hear_from_all(edit pipeline: Pipeline, stamp: Seconds) {
+  for store in Store.all { _ = pipeline.receive(:heartbeat(store, stamp)) }
+}
+
+test "a minute is final when the watermark reaches its end, and not a second before" {
+  var pipeline = Pipeline()
+  pass(edit pipeline, 80)
+  hear_from_all(edit pipeline, 69)
+  pass(edit pipeline, 1)
+  expect pipeline.receive(:sale(Sale { id: 1, store: :mall, at: 59, cents: 400 }))
+    == Outcome.on_time
+
+  hear_from_all(edit pipeline, 70)
+  pass(edit pipeline, 1)
+  expect pipeline.ledger.finals == [Final { cents: 400, at: 82 }]
+  expect pipeline.receive(:sale(Sale { id: 2, store: :mall, at: 59, cents: 5 })) == Outcome.late
+  expect pipeline.receive(:sale(Sale { id: 3, store: :mall, at: 60, cents: 5 })) == Outcome.on_time
+}
+
+test "a leap of the watermark makes several minutes final at once" {
+  var pipeline = Pipeline()
+  pass(edit pipeline, 200)
+  hear_from_all(edit pipeline, 200)
+  pass(edit pipeline, 1)
+  expect pipeline.ledger.finals.map(first => first.at) == [201, 201, 201]
+}
+
+type Small = Int where 0 <= it <= 11
+type Step = deliver(id: Small) | beat(Store) | pass(tens: Small, wait: Small, idle_after: Small)
+
+// There are only twelve sales, so that copies are common. Some arrive before they're stamped.
+fn sale_numbered(id: Int) -> Sale {
+  Sale { id, store: Store.all[id % Store.all.size], at: id * 20, cents: 1 << id }
+}
+
+test "whatever arrives in whatever order, the corrections keep a reader's copy right" (
+  steps: List<Step>,
+) {
+  var pipeline = Pipeline(), delivered = Set<Int>()
+  var readers_copy = List<Int>(), corrections_read = 0
+  for step in steps {
+    match step {
+      :deliver(id) => {
+        _ = pipeline.receive(:sale(sale_numbered(id)))
+        delivered.add(id)
+      }
+      :beat(store) => _ = pipeline.receive(:heartbeat(store, pipeline.now()))
+      :pass(tens, wait, idle_after) =>
+        pass(edit pipeline, tens * 10, rules: Policy { wait, idle_after: idle_after * 10 })
+    }
+
+    for first in pipeline.ledger.finals[readers_copy.size..] { readers_copy.push(first.cents) }
+    for correction in pipeline.ledger.corrections[corrections_read..] {
+      expect readers_copy[correction.sale.id / 3] == correction.before
+      readers_copy[correction.sale.id / 3] = correction.after
+      corrections_read += 1
+    }
+
+    for minute, cents in readers_copy {
+      expect cents
+        == List.filled_by(3, i => 3 * minute + i).filter(id => delivered.has(id)).sum(id => 1 << id)
+    }
+  }
+}
