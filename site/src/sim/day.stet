@@ -1,0 +1,113 @@
+// One trading day: the stores, their lines and the pipeline. Unlike the pipeline, a day knows of
+// every sale as soon as it's made, so the page can show what's still missing.
+import random { Rng }
+import ../rules/pipeline { Pipeline }
+import ../rules/sales { Message, Sale, Seconds, Store }
+import ../rules/watermark { Policy }
+import ./link { Conditions, Connection, Link, Percent }
+import ./tills
+
+pub const trading_minutes = 8 * 60
+pub const usual_policy = Policy { wait: 40, idle_after: 180 }
+
+pub type Fate = on_the_way | on_time | late
+
+// What has become of a sale. `was_held` says that an outage kept it in its store for a while.
+pub data Receipt { sale: Sale, was_held: Bool, fate: Fate = :on_the_way, copies_dropped: Int = 0 }
+
+pub type Day {
+  pub readonly minutes: Size,
+  pub policy: Policy = usual_policy,
+  pub duplicate_percent: Percent = 5,
+  pub readonly pipeline: Pipeline,
+  // A sale's id is its place in this list, which is in order of time.
+  pub readonly receipts: List<Receipt> = [],
+  pub readonly copies_dropped: Int = 0,
+  pub readonly cents_on_the_way: Int = 0,
+  jammed_until: Seconds = 0,
+  links: List<Link>,
+  // The customers have their own generator, so nothing that's done to the lines changes the sales.
+  customers: Rng,
+}
+
+pub fn Day.new(seed: Int, minutes: Size = trading_minutes) -> Day {
+  Day {
+    minutes,
+    pipeline: Pipeline(),
+    links: Store.all.map(store => Link(store, random.stream(seed, 1 + Int(store)))),
+    customers: random.stream(seed, 0),
+  }
+}
+
+pub fn Day.now(self) -> Seconds { @pipeline.now() }
+
+pub fn Day.link(self, store: Store) -> read Link { @links[Int(store)] }
+
+pub fn Day.is_open(self) -> Bool { @now() < 60 * @minutes }
+
+pub fn Day.is_jammed(self) -> Bool { @now() < @jammed_until }
+
+pub fn Day.sales_on_the_way(self) -> Int { @receipts.size - @pipeline.ledger.counted.size }
+
+// The day is over once its last minute is final and its last sale is in.
+pub fn Day.is_over(self) -> Bool {
+  @pipeline.ledger.finals.size >= @minutes and @sales_on_the_way() == 0
+}
+
+// The sales made from the second `from` up to, but not in, the second `to`.
+pub fn Day.receipts_between(self, from: Int, to: Int) -> [Receipt] {
+  first = @receipts.partition_point(receipt => receipt.sale.at < from)
+  @receipts[first..@receipts.partition_point(receipt => receipt.sale.at < to)]
+}
+
+// After closing time the stores stay connected, so that the day can end.
+pub fn Day.set_connection(edit self, store: Store, connection: Connection) {
+  if @is_open() { @links[Int(store)].connection = connection }
+}
+
+pub fn Day.resend_recent(edit self) {
+  now = @now()
+  for edit link in @links { link.resend_recent(now) }
+}
+
+pub fn Day.jam(edit self, seconds: Seconds) { @jammed_until = @now() + seconds }
+
+pub fn Day.run(edit self, seconds: Int) {
+  for _ in 0..seconds {
+    if @is_over() { return }
+    @tick()
+  }
+}
+
+pub fn Day.run_to_end(edit self) {
+  while not @is_over() { @tick() }
+}
+
+fn Day.tick(edit self) {
+  @pipeline.tick(@policy)
+  conditions = Conditions { duplicate_percent: @duplicate_percent, is_jammed: @is_jammed() }
+  for store in Store.all {
+    if @is_open() { @trade(store, conditions) } else { @links[Int(store)].connection = :online }
+    for message in @links[Int(store)].tick(@now(), conditions) { @deliver(message) }
+  }
+}
+
+fn Day.trade(edit self, store: Store, conditions: Conditions) {
+  cents = tills.ring_up(store, @now(), edit @customers) else return
+  sale = Sale { id: @receipts.size, store, at: @now(), cents }
+  @receipts.push(Receipt { sale, was_held: @link(store).is_blocked() })
+  @cents_on_the_way += cents
+  @links[Int(store)].send(sale, conditions)
+}
+
+fn Day.deliver(edit self, message: Message) {
+  outcome = @pipeline.receive(message) else return
+  :sale(sale) = message else return
+  if outcome == :duplicate {
+    @receipts[sale.id].copies_dropped += 1
+    @copies_dropped += 1
+  } else {
+    @receipts[sale.id].fate = if outcome == :late { :late } else { :on_time }
+    @cents_on_the_way -= sale.cents
+  }
+}
