@@ -1,0 +1,22 @@
+import test_tabs { BrowserTab, css, open_tab }
+
+// Opens the page and pauses it at once, at 09:24:30. The figures that the tests expect of that
+// moment were added up apart from the page, from a printout of the morning's sales.
+pub fn open_paused() -> BrowserTab {
+  tab = open_tab("/")
+  tab.click("Pause")
+  tab
+}
+
+// Reads a percentage from an element's style, to one decimal place.
+pub fn style_percent(tab: BrowserTab, selector: Str, property: Str) -> Text {
+  style = tab.attribute(css(selector), "style") else panic("it has no style")
+  for declaration in style.split(';') {
+    (name, some(value)) = declaration.cut(':') else continue
+    if name.trim() == property {
+      return (value.cut('%').0.trim().to_float() else panic("it isn't a number")).to_fixed(1)
+    }
+  }
+
+  panic("it doesn't set that property")
+}

@@ -1,0 +1,32 @@
+// What the page says of each minute.
+import ../rules/ledger { Final }
+import ../rules/pipeline { Pipeline }
+
+pub table Status | label: Str {
+  provisional    | "Provisional"
+  final          | "Final"
+  corrected      | "Corrected"
+}
+
+// `cents` is the total now, and `first` is none until the minute is final.
+pub data Minute { key number: Size, cents: Int, first: Final? }
+
+pub fn summarize(pipeline: Pipeline, number: Size) -> Minute {
+  claim (result.status() == :provisional) == (pipeline.watermark.time < 60 * (number + 1))
+  claim result.corrected_cents()
+    == pipeline.ledger.corrections.sum(it => if it.sale.minute() == number {
+      it.after - it.before
+    } else {
+      0
+    })
+
+  Minute { number, cents: pipeline.ledger.total(number), first: pipeline.ledger.finals.get(number) }
+}
+
+pub fn Minute.corrected_cents(self) -> Int {
+  if @first is some(first) { @cents - first.cents } else { 0 }
+}
+
+pub fn Minute.status(self) -> Status {
+  if @first is none { :provisional } else if @corrected_cents() == 0 { :final } else { :corrected }
+}

@@ -1,0 +1,49 @@
+// The page's state: the day that's being played, and how it's being played.
+import ./sim/opening
+
+// `factor` is how many of the day's seconds pass in a real one.
+pub table Speed | factor: Int {
+  real          | 1
+  brisk         | 10
+  fast          | 60
+}
+
+var seed = opening.first_seed
+pub var day = opening.morning(@seed)
+pub var speed = Speed.brisk
+var is_paused = Window.matches_media("(prefers-reduced-motion: reduce)")
+
+// The day moves in whole seconds. This is how much of the next one has passed, for smooth motion.
+var part_second = 0.0
+
+pub live is_playing = not @is_paused and not @day.is_over()
+pub live smooth_now = F64(@day.now()) + @part_second
+
+task play {
+  run while @is_playing
+
+  var last_frame = await Window.next_frame()
+  loop {
+    frame = await Window.next_frame()
+
+    // A hidden tab gets no frames, and the day shouldn't leap ahead when it's shown again.
+    due = @part_second + min(frame - last_frame, 250.0) / 1000.0 * F64(@speed.factor)
+    last_frame = frame
+    seconds = due.floor().to_int() else panic("a frame's time is finite")
+    @part_second = due - F64(seconds)
+    if seconds > 0 { @day.run(seconds) }
+  }
+}
+
+pub fn toggle_pause() { @is_paused = not @is_paused }
+
+pub fn set_speed(chosen: Speed) { @speed = chosen }
+
+pub fn skip(seconds: Int) { @day.run(seconds) }
+
+pub fn skip_to_close() { @day.run_to_end() }
+
+pub fn start_new_day() {
+  @seed += 1
+  @day = opening.morning(@seed)
+}

@@ -1,0 +1,34 @@
+.bars { height: 12.5rem; }
+
+.minute {
+  position: absolute;
+  inset-block: 0;
+  display: flex;
+  flex-direction: column;
+  align-items: stretch;
+  gap: 0;
+  padding: 2.1rem 0 0.3rem;
+  border-left: 1px solid var(--border);
+  border-radius: 0;
+  font-size: 0.78rem;
+  line-height: 1.25;
+  text-align: center;
+  /* The halo keeps a label readable while the watermark passes behind it. */
+  text-shadow: 1px 0 2px var(--card), -1px 0 2px var(--card), 0 1px 2px var(--card), 0 -1px 2px var(--card);
+}
+
+.pile { display: flex; flex: 1; flex-direction: column; justify-content: end; min-height: 0; }
+.total { margin-bottom: 2px; font-weight: 600; }
+.added { color: var(--late); font-size: 0.7rem; font-weight: 600; }
+
+.part { flex: none; margin-inline: 14%; transition: height 0.25s, background-color 0.5s; }
+.counted { background-color: var(--final); }
+.late { background-color: var(--late); }
+.missing { background: var(--hatching); }
+.is-provisional .counted { background-color: var(--provisional); }
+.is-provisional .total { color: var(--muted-foreground); font-style: italic; font-weight: 400; }
+
+.name { margin-top: 0.25rem; font-weight: 600; }
+.state { color: var(--muted-foreground); font-size: 0.68rem; white-space: nowrap; }
+.is-final .state { color: var(--final); }
+.is-corrected .state { color: var(--late); }

@@ -1,0 +1,60 @@
+// The top row of the timeline, with a bar for each minute's total.
+import icons { Icon }
+import ../report/format
+import ../report/minutes { Minute }
+import ../sim/day { Day }
+import ./track { Frame, Track, percent_of }
+
+// The scale grows in steps of this many cents, so that the bars seldom jump.
+const scale_step = 25_000
+
+// `sold_cents` is what the tills really took, some of which may not have arrived.
+data Column { minute: Minute, sold_cents: Int }
+
+fn columns_in(day: Day, frame: Frame) -> List<Column> {
+  var found = List<Column>()
+  for number in max(frame.start(), 0) / 60..min(frame.now / 60 + 1, day.minutes) {
+    sold_cents = day.receipts_between(60 * number, 60 * number + 60).sum(it => it.sale.cents)
+    found.push(Column { minute: minutes.summarize(day.pipeline, number), sold_cents })
+  }
+
+  found
+}
+
+pub view Bars(day: Day, frame: Frame) {
+  live columns = columns_in(day, frame)
+  live tallest = @columns.map(column => column.sold_cents).max() else 0
+  live scale = (@tallest / scale_step + 1) * scale_step
+
+  <Track frame={frame} class="bars">
+    for column in @columns key column.minute.number {
+      <Bar column={column} scale={@scale} span={frame.span}/>
+    }
+  </Track>
+}
+
+view Bar(column: Column, scale: Int, span: Int) {
+  live minute = column.minute
+  live added = @minute.corrected_cents()
+
+  fn height(cents: Int) -> F64 { 100.0 * F64(cents) / F64(scale) }
+
+  <div
+    class="minute is-{@minute.status().name}"
+    style.left="{percent_of(60 * @minute.number, span)}%"
+    style.width="{percent_of(60, span)}%"
+  >
+    <span class="pile">
+      if @added > 0 { <span class="added">"+{format.dollars(@added)}"</span> }
+      <span class="total">{format.dollars(@minute.cents)}</span>
+      <span class="part missing" style.height="{height(column.sold_cents - @minute.cents)}%"></span>
+      <span class="part late" style.height="{height(@added)}%"></span>
+      <span class="part counted" style.height="{height(@minute.cents - @added)}%"></span>
+    </span>
+    <span class="name">{format.minute_name(@minute.number)}</span>
+    <span class="state">
+      if @minute.status() == :final { <Icon name={icons.check}/> }
+      {@minute.status().label}
+    </span>
+  </div>
+}

@@ -1,0 +1,32 @@
+import test_tabs { css }
+import ../page_helpers { open_paused, style_percent }
+
+with test_tabs
+
+test "each bar has its minute's total, state and corrections" {
+  tab = open_paused()
+  expect tab.texts(css(".minute .name"))[7..] == ["09:21", "09:22", "09:23", "09:24"]
+  expect tab.texts(css(".minute .total"))[7..] == ["$736.72", "$618.98", "$604.87", "$247.98"]
+  expect tab.texts(css(".minute .state"))[7..]
+    == ["Final", "Corrected", "Provisional", "Provisional"]
+  expect tab.texts(css(".minute .added"))
+    == ["+$108.84", "+$143.63", "+$207.38", "+$23.56", "+$42.14"]
+}
+
+test "the parts of a bar are drawn to a scale of $1,000" {
+  tab = open_paused()
+
+  // The fourth bar is 09:17, which was final at $590.33 and then gained $207.38.
+  expect style_percent(tab, ".minute:nth-child(4) .counted", "height") == "59.0"
+  expect style_percent(tab, ".minute:nth-child(4) .late", "height") == "20.7"
+  expect style_percent(tab, ".minute:nth-child(4) .missing", "height") == "0.0"
+  expect style_percent(tab, ".minute:last-child .missing", "height") == "6.3"
+}
+
+test "the watermark's line crosses 09:23 at 38 seconds, and the clock's crosses 09:24 at 30" {
+  tab = open_paused()
+  bar = tab.bounding_box(css(".minute:nth-child(10)"))
+  band = tab.bounding_box(css(".bars .waiting"))
+  expect ((band.x - bar.x) / bar.width * 60.0).round() == 38.0
+  expect ((band.x + band.width - bar.x) / bar.width * 60.0).round() == 90.0
+}

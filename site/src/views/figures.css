@@ -1,0 +1,17 @@
+.figures {
+  display: grid;
+  grid-template-columns: repeat(auto-fit, minmax(10rem, 1fr));
+  gap: 0.75rem 1rem;
+  margin: 0;
+}
+
+.figures > div { padding-inline-start: 0.75rem; border-inline-start: 3px solid var(--tone); }
+.watermark { --tone: var(--watermark); }
+.final { --tone: var(--final); }
+.missing { --tone: var(--missing); }
+.late { --tone: var(--late); }
+.copies { --tone: var(--copy); }
+
+dd { margin: 0; }
+dt, .note { color: var(--muted-foreground); font-size: 0.8rem; font-weight: 400; }
+.figure { font-size: 1.3rem; font-weight: 600; line-height: 1.25; }

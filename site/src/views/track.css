@@ -1,0 +1,18 @@
+.track { position: relative; overflow: clip; }
+.strip { position: absolute; inset: 0; }
+
+/* This is the time between the watermark and the clock, for which sales are still expected. */
+.waiting {
+  position: absolute;
+  inset-block: 0;
+  border-left: 2px solid var(--watermark);
+  border-right: 1px solid var(--muted-foreground);
+  background: color-mix(in srgb, var(--watermark) 9%, transparent);
+}
+
+.flags { display: flex; justify-content: space-between; font-size: 0.75rem; font-weight: 600; }
+.flags span { padding: 0.1rem 0.5rem; color: var(--card); white-space: nowrap; }
+.watermark-flag { display: flex; justify-content: end; min-width: fit-content; translate: 2px; }
+.watermark-flag span { border-radius: 6px 6px 0 6px; background: var(--watermark); }
+.now-flag { display: flex; translate: -1px; }
+.now-flag span { border-radius: 6px 6px 6px 0; background: var(--muted-foreground); }
