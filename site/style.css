@@ -9,6 +9,7 @@
   --watermark: light-dark(#1d5fd6, #74a9ff);
   --late: light-dark(#c94f0a, #ff9a4d);
   --copy: light-dark(#8b3fd9, #c49bff);
+  --silence: light-dark(#e3a800, #e8c04a);
   --missing: light-dark(#7b8794, #8793a1);
   --hatching: repeating-linear-gradient(135deg, var(--missing) 0 1px, transparent 1px 4px);
   --font-clock: ui-monospace, "SF Mono", Menlo, Consolas, "DejaVu Sans Mono", monospace;

@@ -1,3 +1,4 @@
+import widgets/tooltips { Tooltips }
 import ./session
 import ./views/figures { Figures }
 import ./views/timeline { Timeline }
@@ -8,5 +9,6 @@ view Page() {
     <TopBar/>
     <Figures day={session.day}/>
     <section class="panel" aria-label="Timeline"><Timeline day={session.day}/></section>
+    <Tooltips/>
   </main>
 }

@@ -20,3 +20,11 @@ pub fn style_percent(tab: BrowserTab, selector: Str, property: Str) -> Text {
 
   panic("it doesn't set that property")
 }
+
+pub fn skip_minutes(tab: BrowserTab, count: Int) {
+  for _ in 0..count { tab.click("Skip 1 min") }
+}
+
+pub fn text_of(tab: BrowserTab, selector: Str) -> Text { tab.texts(css(selector)).join(" | ") }
+
+pub fn shown_watermark(tab: BrowserTab) -> Text { text_of(tab, ".figures .watermark .figure") }

@@ -1,4 +1,5 @@
 // The page's state: the day that's being played, and how it's being played.
+import ./rules/sales { Store }
 import ./sim/opening
 
 // `factor` is how many of the day's seconds pass in a real one.
@@ -42,6 +43,10 @@ pub fn set_speed(chosen: Speed) { @speed = chosen }
 pub fn skip(seconds: Int) { @day.run(seconds) }
 
 pub fn skip_to_close() { @day.run_to_end() }
+
+pub fn set_connected(store: Store, is_connected: Bool) {
+  @day.set_connection(store, if is_connected { :online } else { :offline })
+}
 
 pub fn start_new_day() {
   @seed += 1

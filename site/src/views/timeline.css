@@ -1,6 +1,12 @@
-.timeline { display: grid; grid-template-columns: minmax(0, 1fr) 19rem; }
+.timeline { display: grid; grid-template-columns: minmax(0, 1fr) 15rem; }
+.store-row { display: grid; grid-column: 1 / -1; grid-template-columns: subgrid; }
 
-.legend { display: grid; align-content: end; gap: 0.6rem; padding: 0 0 0.6rem 5.75rem; }
+/* On a narrow screen a store's switch is above its lane, and otherwise it's at the end of its line. */
+@media (min-width: 900px) {
+  .store-row > :global(label) { order: 1; }
+}
+
+.legend { display: grid; align-content: end; gap: 0.6rem; padding: 0 0 0.6rem 0.6rem; }
 ul { display: grid; gap: 0.1rem; margin: 0; padding: 0; list-style: none; }
 li { display: flex; align-items: center; gap: 0.5rem; margin: 0; color: var(--muted-foreground); font-size: 0.78rem; }
 
@@ -9,6 +15,13 @@ li { display: flex; align-items: center; gap: 0.5rem; margin: 0; color: var(--mu
 .final { background: var(--final); }
 .late { background: var(--late); }
 .missing { background: var(--hatching); }
+.unheard { background: color-mix(in srgb, var(--silence) 30%, transparent); }
+
+i { flex: none; }
+.dot { width: 8px; height: 8px; margin: 2px; border-radius: 50%; }
+.dot.late { border-radius: 1px; rotate: 45deg; }
+.on-the-way { border: 1.5px solid var(--muted-foreground); }
+.copied { outline: 1.5px solid var(--copy); outline-offset: 1.5px; }
 
 @media (max-width: 899px) {
   .timeline { grid-template-columns: minmax(0, 1fr); }

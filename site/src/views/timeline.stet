@@ -1,6 +1,9 @@
 // The last few minutes, laid out by when each sale happened.
+import ../rules/sales { Store }
 import ../sim/day { Day }
 import ./bars { Bars }
+import ./lane { Lane }
+import ./store_switch { StoreSwitch }
 import ./track { Flags, Frame }
 
 // A minute needs about 65 pixels for its total.
@@ -31,6 +34,12 @@ pub view Timeline(day: Day) {
       <Bars day={day} frame={@frame}/>
     </div>
     <Legend/>
+    for store in Store.all {
+      <div class="store-row">
+        <StoreSwitch day={day} store={store}/>
+        <Lane day={day} store={store} frame={@frame}/>
+      </div>
+    }
   </div>
 }
 
@@ -41,6 +50,13 @@ view Legend() {
       <li><i class="swatch final"></i>"Total when called final"</li>
       <li><i class="swatch late"></i>"Added by corrections"</li>
       <li><i class="swatch missing"></i>"Sold, but not yet arrived"</li>
+    </ul>
+    <ul aria-label="Key to the dots">
+      <li><i class="dot on-the-way"></i>"A sale on its way"</li>
+      <li><i class="dot final"></i>"Counted in time"</li>
+      <li><i class="dot late"></i>"Counted as a correction"</li>
+      <li><i class="dot final copied"></i>"Its duplicate was dropped"</li>
+      <li><i class="swatch unheard"></i>"No news from the store"</li>
     </ul>
   </div>
 }

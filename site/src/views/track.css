@@ -1,4 +1,4 @@
-.track { position: relative; overflow: clip; }
+.track { position: relative; overflow: clip; mask: linear-gradient(90deg, transparent, #000 1.5rem); }
 .strip { position: absolute; inset: 0; }
 
 /* This is the time between the watermark and the clock, for which sales are still expected. */
