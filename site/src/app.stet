@@ -1,5 +1,6 @@
 import widgets/tooltips { Tooltips }
 import ./session
+import ./views/commentary { Commentary }
 import ./views/figures { Figures }
 import ./views/timeline { Timeline }
 import ./views/top_bar { TopBar }
@@ -8,7 +9,10 @@ view Page() {
   <main>
     <TopBar/>
     <Figures day={session.day}/>
-    <section class="panel" aria-label="Timeline"><Timeline day={session.day}/></section>
+    <section class="panel" aria-label="Timeline">
+      <Commentary day={session.day}/>
+      <Timeline day={session.day}/>
+    </section>
     <Tooltips/>
   </main>
 }

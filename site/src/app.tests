@@ -38,6 +38,7 @@ test "the day ends with nothing missing, and a new one can be started" {
   tab.click("End the day")
   expect tab.texts(css(".figures .final dd")) == ["16:59", "480 minutes reported"]
   expect tab.texts(css(".figures .missing .figure")) == ["$0.00"]
+  expect tab.is_visible("The day is over.")
   expect tab.is_disabled("Play") and tab.is_disabled("Skip 1 min")
   tab.click("New day")
   expect clock(tab) == "09:24:30" and tab.is_enabled("Play")

@@ -27,3 +27,11 @@ expect minute_name(0) == "09:00" and minute_name(479) == "16:59"
 expect clock(3725) == "10:02:05"
 expect [0, 59, 60, 125].map(duration) == ["0 s", "59 s", "1 min", "2 min 5 s"]
 expect [0, 5, 123_450].map(cents => dollars(cents)) == ["$0.00", "$0.05", "$1,234.50"]
+
+pub fn names(items: [Str]) -> Text {
+  if items.size < 2 { return items.join("") }
+
+  "{items[..items.size - 1].join(", ")} and {items[items.size - 1]}"
+}
+
+expect names(["A"]) == "A" and names(["A", "B", "C"]) == "A, B and C"

@@ -26,6 +26,7 @@ test "a disconnected store holds the watermark, is declared idle, and returns wi
   skip_minutes(tab, 1)
   expect shown_watermark(tab) == held_at and held_at < "09:24:00"
   expect text_of(tab, ".store-mall .badge").starts_with("Silent")
+  expect text_of(tab, ".commentary strong") == "Mall is silent, and holds the watermark."
   held = tab.count(css(".lane-mall .dot.on_the_way"))
   expect text_of(tab, ".store-mall small") == "Offline, {held} sales held"
 
