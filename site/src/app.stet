@@ -1,6 +1,7 @@
 import widgets/tooltips { Tooltips }
 import ./session
 import ./views/commentary { Commentary }
+import ./views/controls { Controls }
 import ./views/figures { Figures }
 import ./views/timeline { Timeline }
 import ./views/top_bar { TopBar }
@@ -10,6 +11,7 @@ view Page() {
     <TopBar/>
     <Figures day={session.day}/>
     <section class="panel" aria-label="Timeline">
+      <Controls day={session.day}/>
       <Commentary day={session.day}/>
       <Timeline day={session.day}/>
     </section>

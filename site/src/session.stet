@@ -1,5 +1,7 @@
 // The page's state: the day that's being played, and how it's being played.
-import ./rules/sales { Store }
+import ./rules/sales { Seconds, Store }
+import ./sim/incidents { Incident }
+import ./sim/link { Percent }
 import ./sim/opening
 
 // `factor` is how many of the day's seconds pass in a real one.
@@ -47,6 +49,14 @@ pub fn skip_to_close() { @day.run_to_end() }
 pub fn set_connected(store: Store, is_connected: Bool) {
   @day.set_connection(store, if is_connected { :online } else { :offline })
 }
+
+pub fn set_wait(wait: Seconds) { @day.policy.wait = wait }
+
+pub fn set_idle_limit(limit: Seconds) { @day.policy.idle_after = limit }
+
+pub fn set_duplicate_percent(percent: Percent) { @day.duplicate_percent = percent }
+
+pub fn start_incident(incident: Incident) { incidents.start(edit @day, incident) }
 
 pub fn start_new_day() {
   @seed += 1

@@ -4,11 +4,16 @@ import random { Rng }
 import ../rules/pipeline { Pipeline }
 import ../rules/sales { Message, Sale, Seconds, Store }
 import ../rules/watermark { Policy }
-import ./link { Conditions, Connection, Link, Percent }
+import ./link { Conditions, Connection, Link, Percent, longest_retry }
 import ./tills
 
 pub const trading_minutes = 8 * 60
 pub const usual_policy = Policy { wait: 40, idle_after: 180 }
+
+// These are the settings that can be chosen, in seconds.
+pub const wait_step = 10
+pub const longest_wait = 120
+pub const idle_limits: List<Int> = [60, 180, 600]
 
 pub type Fate = on_the_way | on_time | late
 
@@ -24,6 +29,7 @@ pub type Day {
   pub readonly receipts: List<Receipt> = [],
   pub readonly copies_dropped: Int = 0,
   pub readonly cents_on_the_way: Int = 0,
+  resending_until: Seconds = 0,
   jammed_until: Seconds = 0,
   links: List<Link>,
   // The customers have their own generator, so nothing that's done to the lines changes the sales.
@@ -44,6 +50,8 @@ pub fn Day.now(self) -> Seconds { @pipeline.now() }
 pub fn Day.link(self, store: Store) -> read Link { @links[Int(store)] }
 
 pub fn Day.is_open(self) -> Bool { @now() < 60 * @minutes }
+
+pub fn Day.is_resending(self) -> Bool { @now() < @resending_until }
 
 pub fn Day.is_jammed(self) -> Bool { @now() < @jammed_until }
 
@@ -67,6 +75,7 @@ pub fn Day.set_connection(edit self, store: Store, connection: Connection) {
 
 pub fn Day.resend_recent(edit self) {
   now = @now()
+  @resending_until = now + longest_retry
   for edit link in @links { link.resend_recent(now) }
 }
 

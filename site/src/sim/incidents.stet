@@ -1,0 +1,46 @@
+// Trouble that can be caused with one click, and that ends by itself.
+import ../rules/sales { Store }
+import ./day { Day }
+
+const jam_seconds = 120
+
+// A straggler can put off a store's idleness by nearly three minutes, so this is more than that.
+const long_outage_overrun = 180
+
+pub table Incident | label: Str     | explanation: Str {
+  short_outage     | "Short outage" | "A store drops out, and is back before it's declared idle. Totals are delayed, but include its sales."
+  long_outage      | "Long outage"  | "A store drops out until after it's declared idle. Totals go final without it, and are then corrected."
+  retry_storm      | "Retry storm"  | "Every connected store sends its last two minutes of sales again. None of them counts twice."
+  network_jam      | "Network jam"  | "For two minutes, most sales straggle. Those that outlast the wait become corrections."
+}
+
+// The store that the next outage hits, which is one that isn't in trouble already.
+fn next_victim(day: Day) -> Store? {
+  Store.all.first_where(store => not day.link(store).is_blocked())
+}
+
+pub fn can_start(day: Day, incident: Incident) -> Bool {
+  if not day.is_open() { return false }
+
+  match incident {
+    :short_outage | :long_outage => next_victim(day) is not none
+    :retry_storm => not day.is_resending() and Store.all.any(store => day.link(store).is_online())
+    :network_jam => not day.is_jammed()
+  }
+}
+
+pub fn start(edit day: Day, incident: Incident) {
+  if not can_start(day, incident) { return }
+
+  match incident {
+    :short_outage => cut_off(edit day, day.policy.idle_after * 2 / 3)
+    :long_outage => cut_off(edit day, day.policy.idle_after + long_outage_overrun)
+    :retry_storm => day.resend_recent()
+    :network_jam => day.jam(jam_seconds)
+  }
+}
+
+fn cut_off(edit day: Day, seconds: Int) {
+  store = next_victim(day) else return
+  day.set_connection(store, :offline_until(day.now() + seconds))
+}
