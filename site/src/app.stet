@@ -1,8 +1,10 @@
+import widgets/toasts { ToastList }
 import widgets/tooltips { Tooltips }
 import ./session
 import ./views/commentary { Commentary }
 import ./views/controls { Controls }
 import ./views/figures { Figures }
+import ./views/inspector { Inspector }
 import ./views/timeline { Timeline }
 import ./views/top_bar { TopBar }
 
@@ -15,6 +17,8 @@ view Page() {
       <Commentary day={session.day}/>
       <Timeline day={session.day}/>
     </section>
+    <Inspector day={session.day} number={session.inspected}/>
+    <ToastList/>
     <Tooltips/>
   </main>
 }

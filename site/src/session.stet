@@ -1,4 +1,5 @@
 // The page's state: the day that's being played, and how it's being played.
+import ./report/minutes
 import ./rules/sales { Seconds, Store }
 import ./sim/incidents { Incident }
 import ./sim/link { Percent }
@@ -13,6 +14,7 @@ pub table Speed | factor: Int {
 
 var seed = opening.first_seed
 pub var day = opening.morning(@seed)
+pub var inspected = minutes.most_corrected(@day)
 pub var speed = Speed.brisk
 var is_paused = Window.matches_media("(prefers-reduced-motion: reduce)")
 
@@ -58,7 +60,13 @@ pub fn set_duplicate_percent(percent: Percent) { @day.duplicate_percent = percen
 
 pub fn start_incident(incident: Incident) { incidents.start(edit @day, incident) }
 
+pub fn inspect(minute: Size) {
+  @inspected = minute
+  Window.scroll_into_view("inspector")
+}
+
 pub fn start_new_day() {
   @seed += 1
   @day = opening.morning(@seed)
+  @inspected = minutes.most_corrected(@day)
 }

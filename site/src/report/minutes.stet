@@ -1,6 +1,7 @@
 // What the page says of each minute.
 import ../rules/ledger { Final }
 import ../rules/pipeline { Pipeline }
+import ../sim/day { Day }
 
 pub table Status | label: Str {
   provisional    | "Provisional"
@@ -29,4 +30,13 @@ pub fn Minute.corrected_cents(self) -> Int {
 
 pub fn Minute.status(self) -> Status {
   if @first is none { :provisional } else if @corrected_cents() == 0 { :final } else { :corrected }
+}
+
+// Every minute of the day so far, in order.
+pub fn so_far(day: Day) -> List<Minute> {
+  List.filled_by(day.minutes_begun(), number => summarize(day.pipeline, number))
+}
+
+pub fn most_corrected(day: Day) -> Size {
+  so_far(day).max_by(minute => minute.corrected_cents())?.number else 0
 }

@@ -49,6 +49,8 @@ pub fn Day.now(self) -> Seconds { @pipeline.now() }
 
 pub fn Day.link(self, store: Store) -> read Link { @links[Int(store)] }
 
+pub fn Day.minutes_begun(self) -> Size { min(@now() / 60 + 1, @minutes) }
+
 pub fn Day.is_open(self) -> Bool { @now() < 60 * @minutes }
 
 pub fn Day.is_resending(self) -> Bool { @now() < @resending_until }

@@ -17,6 +17,10 @@
   text-shadow: 1px 0 2px var(--card), -1px 0 2px var(--card), 0 1px 2px var(--card), 0 -1px 2px var(--card);
 }
 
+.minute:hover { background: color-mix(in srgb, var(--foreground) 4%, transparent); }
+.minute[aria-pressed="true"] { background: color-mix(in srgb, var(--foreground) 7%, transparent); color: inherit; }
+.minute:focus-visible { outline-offset: -2px; }
+
 .pile { display: flex; flex: 1; flex-direction: column; justify-content: end; min-height: 0; }
 .total { margin-bottom: 2px; font-weight: 600; }
 .added { color: var(--late); font-size: 0.7rem; font-weight: 600; }

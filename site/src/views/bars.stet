@@ -2,6 +2,7 @@
 import icons { Icon }
 import ../report/format
 import ../report/minutes { Minute }
+import ../session
 import ../sim/day { Day }
 import ./track { Frame, Track, percent_of }
 
@@ -13,7 +14,7 @@ data Column { minute: Minute, sold_cents: Int }
 
 fn columns_in(day: Day, frame: Frame) -> List<Column> {
   var found = List<Column>()
-  for number in max(frame.start(), 0) / 60..min(frame.now / 60 + 1, day.minutes) {
+  for number in max(frame.start(), 0) / 60..day.minutes_begun() {
     sold_cents = day.receipts_between(60 * number, 60 * number + 60).sum(it => it.sale.cents)
     found.push(Column { minute: minutes.summarize(day.pipeline, number), sold_cents })
   }
@@ -39,8 +40,11 @@ view Bar(column: Column, scale: Int, span: Int) {
 
   fn height(cents: Int) -> F64 { 100.0 * F64(cents) / F64(scale) }
 
-  <div
-    class="minute is-{@minute.status().name}"
+  <button
+    class="plain minute is-{@minute.status().name}"
+    aria-label="{format.minute_name(@minute.number)}, {@minute.status().name}, {format.dollars(@minute.cents)}"
+    aria-pressed={@minute.number == session.inspected}
+    on.click={session.inspect(@minute.number)}
     style.left="{percent_of(60 * @minute.number, span)}%"
     style.width="{percent_of(60, span)}%"
   >
@@ -56,5 +60,5 @@ view Bar(column: Column, scale: Int, span: Int) {
       if @minute.status() == :final { <Icon name={icons.check}/> }
       {@minute.status().label}
     </span>
-  </div>
+  </button>
 }

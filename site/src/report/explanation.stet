@@ -1,0 +1,54 @@
+// The answer to an analyst who asks why a minute's total changed.
+import ../rules/sales { Store }
+import ../sim/day { Day, Receipt }
+import ./format
+import ./minutes { Minute }
+
+pub table Cause | label: Str  | phrase: Str {
+  outage        | "Outage"    | "held up by an outage"
+  straggler     | "Straggler" | "slow on the network"
+}
+
+pub fn cause_of(receipt: Receipt) -> Cause {
+  if receipt.was_held { :outage } else { :straggler }
+}
+
+// The late sales that share a store and a cause.
+pub data Reason { store: Store, cause: Cause, sales: Int = 0, cents: Int = 0 }
+
+pub fn Reason.text(self) -> Text {
+  "{@sales.with_noun("sale", "sales")} from {@store.label}, {@cause.phrase}"
+}
+
+// `missing_cents` is what was sold in the minute and still hasn't arrived.
+pub data Explanation { minute: Minute, reasons: List<Reason>, missing_cents: Int }
+
+pub fn explain(day: Day, number: Size) -> Explanation {
+  var reasons = Map<(Store, Cause), Reason>(), missing_cents = 0
+  for receipt in day.receipts_between(60 * number, 60 * number + 60) {
+    if receipt.fate == :on_the_way { missing_cents += receipt.sale.cents }
+    if receipt.fate != :late { continue }
+
+    (store, cause) = (receipt.sale.store, cause_of(receipt))
+    edit reason = reasons.get_or_insert((store, cause), Reason { store, cause })
+    reason.sales += 1
+    reason.cents += receipt.sale.cents
+  }
+
+  Explanation {
+    minute: minutes.summarize(day.pipeline, number),
+    reasons: reasons.values().sorted_by(reason => -reason.cents),
+    missing_cents,
+  }
+}
+
+// A message to paste. It leaves out what's still missing, which a real pipeline wouldn't know.
+pub fn Explanation.reply(self) -> Text {
+  (name, total) = (format.minute_name(@minute.number), format.dollars(@minute.cents))
+  first = @minute.first else return "{name} stands at {total}, but is still provisional."
+  opening = "{name} was called final at {format.clock(first.at)}, at {format.dollars(first.cents)}."
+  if @reasons.is_empty() { return "{opening} It hasn't changed since." }
+
+  lines = @reasons.map(reason => "\n+{format.dollars(reason.cents)}: {reason.text()}")
+  "{opening} It's now {total}, because of what arrived afterward:{lines.join("")}"
+}

@@ -1,0 +1,92 @@
+// The history of the chosen minute.
+import icons { Icon }
+import widgets/toasts
+import ../report/explanation { Explanation, explain }
+import ../report/format
+import ../report/minutes { Minute }
+import ../session
+import ../sim/day { Day }
+
+action copy_reply(reply: Text) {
+  skip if running
+
+  if await Clipboard.write(reply) {
+    toasts.show("The reply is on your clipboard.", kind: :success)
+  } else {
+    toasts.show("This browser wouldn't copy it.", kind: :error)
+  }
+}
+
+fn question(minute: Minute) -> Text {
+  name = format.minute_name(minute.number)
+  match minute.status() {
+    :provisional => "When will {name} be final?"
+    :final => "Has {name} changed?"
+    :corrected => "Why did {name} change?"
+  }
+}
+
+pub view Inspector(day: Day, number: Size) {
+  live answer = explain(day, number)
+
+  <section class="panel" id="inspector" aria-labelledby="question">
+    <header>
+      <h2 id="question">{question(@answer.minute)}</h2>
+      <button
+        class="icon ghost small"
+        aria-label="Earlier minute"
+        disabled={number == 0}
+        on.click={session.inspect(number - 1)}
+      >
+        <Icon name={icons.chevron_left}/>
+      </button>
+      <button
+        class="icon ghost small"
+        aria-label="Later minute"
+        disabled={number + 1 >= day.minutes_begun()}
+        on.click={session.inspect(number + 1)}
+      >
+        <Icon name={icons.chevron_right}/>
+      </button>
+    </header>
+    <History answer={@answer}/>
+    if @answer.missing_cents > 0 {
+      <p class="missing">
+        "Another {format.dollars(@answer.missing_cents)} is still on its way, though the pipeline can't know that."
+      </p>
+    }
+    <footer>
+      <small>"Pick any bar, or a minute in the tables."</small>
+      <button on.click={copy_reply(@answer.reply())}>
+        <Icon name={icons.clipboard}/>"Copy a reply for the analyst"
+      </button>
+    </footer>
+  </section>
+}
+
+view History(answer: Explanation) {
+  <ol>
+    if answer.minute.first is some(first) {
+      <Entry class="final" amount={format.dollars(first.cents)}>
+        "Called final at {format.clock(first.at)}"
+      </Entry>
+      for reason in answer.reasons key (reason.store, reason.cause) {
+        <Entry class="late" amount="+{format.dollars(reason.cents)}">{reason.text()}</Entry>
+      }
+      <Entry class="sum" amount={format.dollars(answer.minute.cents)}>
+        if answer.reasons.is_empty() { "Unchanged since" } else { "Total now" }
+      </Entry>
+    } else {
+      <Entry class="provisional" amount={format.dollars(answer.minute.cents)}>
+        "Counted so far"
+      </Entry>
+      <Entry class="watermark" amount={format.clock(60 * answer.minute.number + 60)}>
+        "Final when the watermark reaches"
+      </Entry>
+    }
+  </ol>
+}
+
+view Entry(amount: Str, children: view(), ...li) {
+  <li ...><span>children()</span>" "<b>{amount}</b></li>
+}

@@ -1,0 +1,54 @@
+import test_tabs { css }
+import ../page_helpers { open_paused, skip_minutes, text_of }
+
+with test_tabs
+
+test "it opens on the minute that changed most, and gives the reasons" {
+  tab = open_paused()
+  expect text_of(tab, "#question") == "Why did 09:17 change?"
+  expect tab.texts(css("#inspector li")) == [
+    "Called final at 09:18:53 $590.33",
+    "5 sales from Harbor, held up by an outage +$156.99",
+    "1 sale from Summit, slow on the network +$50.39",
+    "Total now $797.71",
+  ]
+
+  tab.click("Copy a reply for the analyst")
+  expect tab.copied() == """
+    09:17 was called final at 09:18:53, at $590.33. It's now $797.71, because of what arrived afterward:
+    +$156.99: 5 sales from Harbor, held up by an outage
+    +$50.39: 1 sale from Summit, slow on the network
+    """
+}
+
+test "a minute that's picked while provisional is followed until it's final" {
+  tab = open_paused()
+  tab.click(css(".minute:nth-child(10)"))
+  expect tab.texts(css("#inspector li"))
+    == ["Counted so far $604.87", "Final when the watermark reaches 09:24:00"]
+  expect text_of(tab, "#inspector .missing").starts_with("Another $62.97 ")
+  tab.click("Copy a reply for the analyst")
+  expect tab.copied() == "09:23 stands at $604.87, but is still provisional."
+
+  skip_minutes(tab, 3)
+  expect text_of(tab, "#inspector .sum b") == "$667.84"
+  expect tab.count(css("#inspector .missing")) == 0
+}
+
+test "the arrows stop at the first minute and at the current one" {
+  tab = open_paused()
+  for _ in 0..7 { tab.click("Later minute") }
+  expect text_of(tab, "#question") == "When will 09:24 be final?"
+    and tab.is_disabled("Later minute")
+  for _ in 0..24 { tab.click("Earlier minute") }
+  expect text_of(tab, "#inspector .sum") == "Unchanged since $817.56"
+  expect tab.is_disabled("Earlier minute")
+}
+
+test "a new day doesn't keep a minute that it hasn't reached" {
+  tab = open_paused()
+  skip_minutes(tab, 5)
+  tab.click(css(".minute:last-child"))
+  tab.click("New day")
+  expect text_of(tab, "#question").starts_with("Why did 09:1")
+}
