@@ -39,3 +39,8 @@ main {
 
 .panel h2 { margin: 0; font-size: 1.05rem; }
 .panel p { margin: 0; }
+
+.pair { display: grid; grid-template-columns: minmax(0, 4fr) minmax(0, 3fr); gap: 1rem; }
+@media (max-width: 1099px) { .pair { grid-template-columns: minmax(0, 1fr); } }
+
+.gain { color: var(--late); font-weight: 600; }

@@ -3,8 +3,10 @@ import widgets/tooltips { Tooltips }
 import ./session
 import ./views/commentary { Commentary }
 import ./views/controls { Controls }
+import ./views/corrections_table { CorrectionsTable }
 import ./views/figures { Figures }
 import ./views/inspector { Inspector }
+import ./views/minutes_table { MinutesTable }
 import ./views/timeline { Timeline }
 import ./views/top_bar { TopBar }
 
@@ -18,6 +20,10 @@ view Page() {
       <Timeline day={session.day}/>
     </section>
     <Inspector day={session.day} number={session.inspected}/>
+    <div class="pair">
+      <CorrectionsTable day={session.day}/>
+      <MinutesTable day={session.day}/>
+    </div>
     <ToastList/>
     <Tooltips/>
   </main>

@@ -1,0 +1,57 @@
+// Every minute of the day, with what was first reported and what it is now.
+import fields
+import extra/data_table { column }
+import ../report/format
+import ../report/minutes { Minute, Status }
+import ../session
+import ../sim/day { Day }
+import ./table_panel { TablePanel }
+
+data Row { number: Size, name: Text, status: Status, first: Int?, added: Int, total: Int }
+Row is fields.Fields
+
+fn row_for(minute: Minute) -> Row {
+  Row {
+    number: minute.number,
+    name: format.minute_name(minute.number),
+    status: minute.status(),
+    first: minute.first?.cents,
+    added: minute.corrected_cents(),
+    total: minute.cents,
+  }
+}
+
+table tone(status: Status) -> Literal {
+  :provisional => "muted"
+  :final       => "success"
+  :corrected   => "warning"
+}
+
+pub view MinutesTable(day: Day) {
+  live columns = [
+    column("name", "Minute"),
+    column("status", "State"),
+    column("first", "First final", searchable: false),
+    column("added", "Added", searchable: false),
+    column("total", "Total now", searchable: false),
+  ]
+  live rows = minutes.so_far(day).map(row_for)
+  live table =
+    data_table.table(@rows, row => row.name, @columns, default_sort: "-name", is_paged: false)
+
+  <TablePanel id="totals" title="Minute totals" search="Find a minute or a state" table={@table}>
+    view cell(row, field) {
+      match field {
+        "name" => <button class="link" on.click={session.inspect(row.number)}>{row.name}</button>
+        "status" => <span class="badge {tone(row.status)}">{row.status.label}</span>
+        "first" => if row.first is some(cents) { {format.dollars(cents)} } else { "–" }
+        "added" => if row.added > 0 {
+          <span class="gain">"+{format.dollars(row.added)}"</span>
+        } else {
+          "–"
+        }
+        else => <b>{format.dollars(row.total)}</b>
+      }
+    }
+  </TablePanel>
+}
