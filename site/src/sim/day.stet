@@ -4,6 +4,7 @@ import random { Rng }
 import ../rules/pipeline { Pipeline }
 import ../rules/sales { Message, Sale, Seconds, Store }
 import ../rules/watermark { Policy }
+import ../rules/what_if { WhatIf }
 import ./link { Conditions, Connection, Link, Percent, longest_retry }
 import ./tills
 
@@ -13,6 +14,7 @@ pub const usual_policy = Policy { wait: 40, idle_after: 180 }
 // These are the settings that can be chosen, in seconds.
 pub const wait_step = 10
 pub const longest_wait = 120
+const waits = List.filled_by(longest_wait / wait_step + 1, step => step * wait_step)
 pub const idle_limits: List<Int> = [60, 180, 600]
 
 pub type Fate = on_the_way | on_time | late
@@ -25,6 +27,7 @@ pub type Day {
   pub policy: Policy = usual_policy,
   pub duplicate_percent: Percent = 5,
   pub readonly pipeline: Pipeline,
+  pub readonly what_if: WhatIf,
   // A sale's id is its place in this list, which is in order of time.
   pub readonly receipts: List<Receipt> = [],
   pub readonly copies_dropped: Int = 0,
@@ -40,6 +43,7 @@ pub fn Day.new(seed: Int, minutes: Size = trading_minutes) -> Day {
   Day {
     minutes,
     pipeline: Pipeline(),
+    what_if: WhatIf(waits, idle_limits),
     links: Store.all.map(store => Link(store, random.stream(seed, 1 + Int(store)))),
     customers: random.stream(seed, 0),
   }
@@ -96,6 +100,7 @@ pub fn Day.run_to_end(edit self) {
 
 fn Day.tick(edit self) {
   @pipeline.tick(@policy)
+  @what_if.tick()
   conditions = Conditions { duplicate_percent: @duplicate_percent, is_jammed: @is_jammed() }
   for store in Store.all {
     if @is_open() { @trade(store, conditions) } else { @links[Int(store)].connection = :online }
@@ -112,6 +117,7 @@ fn Day.trade(edit self, store: Store, conditions: Conditions) {
 }
 
 fn Day.deliver(edit self, message: Message) {
+  @what_if.hear(message)
   outcome = @pipeline.receive(message) else return
   :sale(sale) = message else return
   if outcome == :duplicate {
@@ -120,5 +126,6 @@ fn Day.deliver(edit self, message: Message) {
   } else {
     @receipts[sale.id].fate = if outcome == :late { :late } else { :on_time }
     @cents_on_the_way -= sale.cents
+    @what_if.count(sale)
   }
 }

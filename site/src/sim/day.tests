@@ -1,3 +1,5 @@
+import ../rules/what_if { Score, Trial }
+
 type Tens = Int where 0 <= it <= 12
 
 type Meddling =
@@ -75,4 +77,26 @@ test "the same customers come whatever happens to the lines" {
   calm.run_to_end()
   rough.run_to_end()
   expect calm.receipts.map(receipt => receipt.sale) == rough.receipts.map(receipt => receipt.sale)
+}
+
+test "a what-if score is what a day that really used its policy gets" (
+  seed: u8,
+  wait: Tens,
+  meddlings: List<Meddling>,
+) {
+  set_time_limit(120s)
+  family = seed % 3
+  var played = Day(seed, minutes: 30), replayed = Day(seed, minutes: 30)
+  replayed.policy = Policy { wait: 10 * wait, idle_after: idle_limits[family] }
+  for meddling in meddlings[..min(meddlings.size, 8)] {
+    meddle(edit played, meddling)
+    if meddling is not :set_policy(_, _) { meddle(edit replayed, meddling) }
+    played.run(90)
+    replayed.run(90)
+  }
+
+  trial = played.what_if.families[family].trials[wait]
+  expect trial == Trial { policy: replayed.policy, score: Score.of(replayed.pipeline.ledger) }
+  expect played.what_if.counted_cents
+    == replayed.pipeline.ledger.counted.values().sum(sale => sale.cents)
 }

@@ -1,0 +1,11 @@
+test "a score has the mean delay of the final minutes, and the share that came late" {
+  var ledger = Ledger()
+  _ = ledger.record(Sale { id: 1, store: :mall, at: 10, cents: 700 }, 15)
+  ledger.finalize_next(70)
+  ledger.finalize_next(155)
+  _ = ledger.record(Sale { id: 2, store: :mall, at: 20, cents: 100 }, 160)
+  expect Score.of(ledger).mean_delay() == 22.5
+  expect Score.of(ledger).error_percent(800) == 12.5
+}
+
+expect Score {}.mean_delay() == 0.0 and Score {}.error_percent(0) == 0.0
