@@ -9,6 +9,7 @@ import ./views/inspector { Inspector }
 import ./views/minutes_table { MinutesTable }
 import ./views/timeline { Timeline }
 import ./views/top_bar { TopBar }
+import ./views/tradeoff_chart { TradeoffChart }
 
 view Page() {
   <main>
@@ -19,7 +20,10 @@ view Page() {
       <Commentary day={session.day}/>
       <Timeline day={session.day}/>
     </section>
-    <Inspector day={session.day} number={session.inspected}/>
+    <div class="pair">
+      <TradeoffChart day={session.day}/>
+      <Inspector day={session.day} number={session.inspected}/>
+    </div>
     <div class="pair">
       <CorrectionsTable day={session.day}/>
       <MinutesTable day={session.day}/>

@@ -1,6 +1,7 @@
 // The page's state: the day that's being played, and how it's being played.
 import ./report/minutes
 import ./rules/sales { Seconds, Store }
+import ./rules/watermark { Policy }
 import ./sim/incidents { Incident }
 import ./sim/link { Percent }
 import ./sim/opening
@@ -51,6 +52,8 @@ pub fn skip_to_close() { @day.run_to_end() }
 pub fn set_connected(store: Store, is_connected: Bool) {
   @day.set_connection(store, if is_connected { :online } else { :offline })
 }
+
+pub fn set_policy(policy: Policy) { @day.policy = policy }
 
 pub fn set_wait(wait: Seconds) { @day.policy.wait = wait }
 

@@ -1,0 +1,74 @@
+// Lays out the chart of speed against error.
+import ../rules/watermark { Policy }
+import ../rules/what_if { Score }
+import ../sim/day { Day }
+import ./format
+
+const delay_steps = [15, 30, 60, 120, 300, 600, 1800, 3600]
+const error_steps = [1, 2, 5, 10, 20]
+const most_steps = 7
+
+// An axis runs from zero to `end`, with a mark at each `step`.
+pub data Axis { step: Int, end: Int }
+
+// Takes the first of the steps that doesn't crowd the axis.
+fn Axis.reaching(largest: F64, steps: [Int]) -> Axis {
+  reach = max(largest.ceil().to_int() else panic("a score is finite"), 1)
+  step = steps.first_where(it => it * most_steps >= reach) else steps[steps.size - 1]
+  Axis { step, end: reach.ceil_div(step) * step }
+}
+
+pub fn Axis.marks(self) -> List<Int> { List.filled_by(@end / @step + 1, index => index * @step) }
+
+pub fn Axis.percent(self, value: F64) -> F64 { 100.0 * value / F64(@end) }
+
+// `delay` is in seconds, and `error` in percent.
+pub data Point { delay: F64, error: F64 }
+
+pub fn Point.text(self) -> Text {
+  seconds = @delay.round().to_int() else panic("a score is finite")
+  "final after {format.duration(seconds)}, with {@error.to_fixed(2)}% corrected"
+}
+
+pub data Choice { policy: Policy, point: Point }
+pub data Curve { key idle_after: Int, choices: List<Choice> }
+
+// `actual` is what the pipeline really did, through any changes to its policy.
+pub data Chart { curves: List<Curve>, actual: Point, delay: Axis, error: Axis }
+
+pub fn Chart.of(day: Day) -> Chart {
+  counted = day.what_if.counted_cents
+  actual = point_for(Score.of(day.pipeline.ledger), counted)
+  curves = day.what_if.families.map(family => Curve {
+    idle_after: family.idle_after,
+    choices: family.trials.map(it => Choice {
+      policy: it.policy,
+      point: point_for(it.score, counted),
+    }),
+  })
+
+  var corner = copy actual
+  for choice in curves.flat_map(curve => curve.choices) {
+    corner.delay = max(corner.delay, choice.point.delay)
+    corner.error = max(corner.error, choice.point.error)
+  }
+
+  Chart {
+    curves,
+    actual,
+    delay: Axis.reaching(corner.delay, delay_steps),
+    error: Axis.reaching(corner.error, error_steps),
+  }
+}
+
+fn point_for(score: Score, counted_cents: Int) -> Point {
+  Point { delay: score.mean_delay(), error: score.error_percent(counted_cents) }
+}
+
+// These give a point's place in percent, from the top left corner.
+pub fn Chart.x(self, point: Point) -> F64 { @delay.percent(point.delay) }
+pub fn Chart.y(self, point: Point) -> F64 { 100.0 - @error.percent(point.error) }
+
+expect Axis.reaching(0.0, error_steps).marks() == [0, 1]
+expect Axis.reaching(7.2, error_steps).marks() == [0, 2, 4, 6, 8]
+expect Axis.reaching(28_000.0, delay_steps) == Axis { step: 3600, end: 28_800 }
