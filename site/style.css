@@ -41,6 +41,6 @@ main {
 .panel p { margin: 0; }
 
 .pair { display: grid; grid-template-columns: minmax(0, 4fr) minmax(0, 3fr); gap: 1rem; }
-@media (max-width: 1099px) { .pair { grid-template-columns: minmax(0, 1fr); } }
+@media (max-width: 1239px) { .pair { grid-template-columns: minmax(0, 1fr); } }
 
 .gain { color: var(--late); font-weight: 600; }

@@ -39,14 +39,14 @@ fn row_for(day: Day, index: Int) -> Row {
 
 pub view CorrectionsTable(day: Day) {
   live columns = [
-    column("serial", "No.", searchable: false),
-    column("arrived", "Arrived", sortable: false, searchable: false),
-    column("name", "Minute"),
-    column("store", "Store"),
-    column("cause", "Cause", sortable: false),
-    column("before", "Was", sortable: false, searchable: false),
-    column("change", "Change", searchable: false),
-    column("after", "Became", sortable: false, searchable: false),
+    column("serial", "No.", width: 68, searchable: false),
+    column("arrived", "Arrived", sortable: false, width: 84, searchable: false),
+    column("name", "Minute", width: 80),
+    column("store", "Store", width: 92),
+    column("cause", "Cause", sortable: false, width: 84),
+    column("before", "Was", sortable: false, width: 84, searchable: false),
+    column("change", "Change", width: 88, searchable: false),
+    column("after", "Became", sortable: false, width: 92, searchable: false),
   ]
   live rows = List.filled_by(day.pipeline.ledger.corrections.size, index => row_for(day, index))
   live table = data_table.table(
@@ -57,12 +57,7 @@ pub view CorrectionsTable(day: Day) {
     is_paged: false,
   )
 
-  <TablePanel
-    id="corrections"
-    title="Corrections"
-    search="Find a minute, store or cause"
-    table={@table}
-  >
+  <TablePanel id="corrections" title="Corrections" search="Minute, store or cause" table={@table}>
     view cell(row, field) {
       match field {
         "name" => <button class="link" on.click={session.inspect(row.minute)}>{row.name}</button>

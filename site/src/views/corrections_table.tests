@@ -5,7 +5,7 @@ with test_tabs
 
 test "a minute's corrections lead from its first total to its present one" {
   tab = open_paused()
-  tab.type("Find a minute, store or cause", "09:22")
+  tab.type("Minute, store or cause", "09:22")
   expect tab.texts(css("#corrections td")).chunks(8).map(row => row.join(" ")) == [
     "22 09:24:18 09:22 Summit Straggler $585.94 +$33.04 $618.98",
     "21 09:24:04 09:22 Downtown Straggler $576.84 +$9.10 $585.94",
@@ -14,7 +14,7 @@ test "a minute's corrections lead from its first total to its present one" {
 
 test "an outage's corrections are listed when its store comes back" {
   tab = open_paused()
-  tab.type("Find a minute, store or cause", "airport outage")
+  tab.type("Minute, store or cause", "airport outage")
   tab.click("Long outage")
   skip_minutes(tab, 5)
   expect tab.count(css("#corrections .gain")) == 0

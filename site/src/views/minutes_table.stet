@@ -29,17 +29,17 @@ table tone(status: Status) -> Literal {
 
 pub view MinutesTable(day: Day) {
   live columns = [
-    column("name", "Minute"),
-    column("status", "State"),
-    column("first", "First final", searchable: false),
-    column("added", "Added", searchable: false),
-    column("total", "Total now", searchable: false),
+    column("name", "Minute", width: 84),
+    column("status", "State", width: 100),
+    column("first", "First final", width: 100, searchable: false),
+    column("added", "Added", width: 92, searchable: false),
+    column("total", "Total now", width: 104, searchable: false),
   ]
   live rows = minutes.so_far(day).map(row_for)
   live table =
     data_table.table(@rows, row => row.name, @columns, default_sort: "-name", is_paged: false)
 
-  <TablePanel id="totals" title="Minute totals" search="Find a minute or a state" table={@table}>
+  <TablePanel id="totals" title="Minute totals" search="Minute or state" table={@table}>
     view cell(row, field) {
       match field {
         "name" => <button class="link" on.click={session.inspect(row.number)}>{row.name}</button>
