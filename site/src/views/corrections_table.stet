@@ -1,6 +1,6 @@
 // Every change that has been made to a final total.
 import fields
-import extra/data_table { column }
+import extra/data_table { Query, column }
 import ../report/explanation { Cause, cause_of }
 import ../report/format
 import ../session
@@ -38,23 +38,25 @@ fn row_for(day: Day, index: Int) -> Row {
 }
 
 pub view CorrectionsTable(day: Day) {
+  var query = Query { page_size: 10 }
   live columns = [
-    column("serial", "No.", width: 68, searchable: false),
-    column("arrived", "Arrived", sortable: false, width: 84, searchable: false),
-    column("name", "Minute", width: 80),
-    column("store", "Store", width: 92),
-    column("cause", "Cause", sortable: false, width: 84),
-    column("before", "Was", sortable: false, width: 84, searchable: false),
-    column("change", "Change", width: 88, searchable: false),
-    column("after", "Became", sortable: false, width: 92, searchable: false),
+    column("serial", "No.", searchable: false),
+    column("arrived", "Arrived", sortable: false, searchable: false),
+    column("name", "Minute"),
+    column("store", "Store"),
+    column("cause", "Cause", sortable: false),
+    column("before", "Was", sortable: false, searchable: false),
+    column("change", "Change", searchable: false),
+    column("after", "Became", sortable: false, searchable: false),
   ]
   live rows = List.filled_by(day.pipeline.ledger.corrections.size, index => row_for(day, index))
   live table = data_table.table(
     @rows,
     row => "{row.serial}",
     @columns,
+    @query,
     default_sort: "-serial",
-    is_paged: false,
+    on.query: @query = value,
   )
 
   <TablePanel id="corrections" title="Corrections" search="Minute, store or cause" table={@table}>

@@ -27,3 +27,11 @@ test "a correction leads to its minute's history" {
   tab.click(css("#corrections td button", text: "09:19"))
   expect text_of(tab, "#inspector .late") == "1 sale from Downtown, slow on the network +$23.56"
 }
+
+test "the oldest corrections are on the last page, and a search from there still finds its rows" {
+  tab = open_paused()
+  tab.click(css("#corrections nav button", text: "3"))
+  expect text_of(tab, "#corrections .gain") == "+$21.14 | +$54.52"
+  tab.type("Minute, store or cause", "downtown")
+  expect text_of(tab, "#corrections .gain") == "+$9.10 | +$23.56"
+}

@@ -12,7 +12,7 @@ i { position: absolute; }
 .late { border-radius: 1px; background: var(--late); rotate: 45deg; }
 .copied { outline: 1.5px solid var(--copy); outline-offset: 1.5px; }
 
-.wire { position: absolute; top: 50%; right: 0; border-top: 2px solid var(--provisional); }
+.wire { position: absolute; contain: layout size; top: 50%; right: 0; border-top: 2px solid var(--provisional); }
 .wire.is-cut { border-top: 2px dotted var(--destructive); }
 .packet { top: -1px; width: 8px; height: 8px; border-radius: 50%; background: var(--final); translate: 50% -50%; }
 .packet.copy { background: var(--copy); }

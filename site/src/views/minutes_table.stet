@@ -1,6 +1,6 @@
 // Every minute of the day, with what was first reported and what it is now.
 import fields
-import extra/data_table { column }
+import extra/data_table { Query, column }
 import ../report/format
 import ../report/minutes { Minute, Status }
 import ../session
@@ -28,16 +28,23 @@ table tone(status: Status) -> Literal {
 }
 
 pub view MinutesTable(day: Day) {
+  var query = Query { page_size: 10 }
   live columns = [
-    column("name", "Minute", width: 84),
-    column("status", "State", width: 100),
-    column("first", "First final", width: 100, searchable: false),
-    column("added", "Added", width: 92, searchable: false),
-    column("total", "Total now", width: 104, searchable: false),
+    column("name", "Minute"),
+    column("status", "State"),
+    column("first", "First final", searchable: false),
+    column("added", "Added", searchable: false),
+    column("total", "Total now", searchable: false),
   ]
   live rows = minutes.so_far(day).map(row_for)
-  live table =
-    data_table.table(@rows, row => row.name, @columns, default_sort: "-name", is_paged: false)
+  live table = data_table.table(
+    @rows,
+    row => row.name,
+    @columns,
+    @query,
+    default_sort: "-name",
+    on.query: @query = value,
+  )
 
   <TablePanel id="totals" title="Minute totals" search="Minute or state" table={@table}>
     view cell(row, field) {

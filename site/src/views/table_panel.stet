@@ -1,6 +1,7 @@
-// A table that scrolls, under a title and a search box.
+// A table in pages, under a title and a search box.
 import fields
 import extra/data_table
+import extra/data_table/pagination { Pagination }
 
 pub view TablePanel<T: fields.Fields + Owned + Copy>(
   title: Str,
@@ -14,12 +15,12 @@ pub view TablePanel<T: fields.Fields + Owned + Copy>(
       <h2>{title}</h2>
       <data_table.Search table={table} label={search}/>
     </header>
-    <data_table.Table
-      table={table}
-      label={title}
-      cards={false}
-      cell={cell}
-      style.max-height="22rem"
+    <data_table.Table table={table} label={title} cards={false} cell={cell}/>
+    <Pagination
+      page={table.page_number}
+      page_count={table.page_count}
+      label="Pages of {title}"
+      on.change={table.show(table.shown_query.with_page(value))}
     />
   </section>
 }

@@ -1,5 +1,5 @@
-.track { position: relative; overflow: clip; mask: linear-gradient(90deg, transparent, #000 1.5rem); }
-.strip { position: absolute; inset: 0; }
+.track { position: relative; contain: strict; mask: linear-gradient(90deg, transparent, #000 1.5rem); }
+.strip { position: absolute; inset: 0; contain: layout size; will-change: translate; }
 
 /* This is the time between the watermark and the clock, for which sales are still expected. */
 .waiting {
@@ -10,7 +10,7 @@
   background: color-mix(in srgb, var(--watermark) 9%, transparent);
 }
 
-.flags { display: flex; justify-content: space-between; font-size: 0.75rem; font-weight: 600; }
+.flags { display: flex; height: 1.35rem; contain: layout size; justify-content: space-between; font-size: 0.75rem; font-weight: 600; }
 .flags span { padding: 0.1rem 0.5rem; color: var(--card); white-space: nowrap; }
 .watermark-flag { display: flex; justify-content: end; min-width: fit-content; translate: 2px; }
 .watermark-flag span { border-radius: 6px 6px 0 6px; background: var(--watermark); }

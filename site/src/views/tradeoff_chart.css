@@ -8,7 +8,7 @@
 .across { text-align: center; }
 .series-name::before { content: ""; display: inline-block; width: 1rem; margin: 0.25em 0.35rem 0.25em 0; border-top: 3px solid var(--tone); }
 
-.plot { position: relative; height: 15rem; margin: 0.25rem 1.25rem 1rem 2.5rem; }
+.plot { position: relative; contain: layout size; height: 15rem; margin: 0.25rem 1.25rem 1rem 2.5rem; }
 .error-mark, .delay-mark { position: absolute; color: var(--muted-foreground); font-size: 0.72rem; }
 .error-mark { inset-inline: 0; border-top: 1px solid var(--border); }
 .error-mark span { position: absolute; right: calc(100% + 0.5rem); translate: 0 -50%; }
