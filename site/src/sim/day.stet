@@ -20,7 +20,13 @@ pub const idle_limits: List<Int> = [60, 180, 600]
 pub type Fate = on_the_way | on_time | late
 
 // What has become of a sale. `was_held` says that an outage kept it in its store for a while.
-pub data Receipt { sale: Sale, was_held: Bool, fate: Fate = :on_the_way, copies_dropped: Int = 0 }
+pub data Receipt {
+  sale: Sale,
+  was_held: Bool,
+  fate: Fate = :on_the_way,
+  arrived_at: Seconds? = none,
+  copies_dropped: Int = 0,
+}
 
 pub type Day {
   pub readonly minutes: Size,
@@ -125,6 +131,7 @@ fn Day.deliver(edit self, message: Message) {
     @copies_dropped += 1
   } else {
     @receipts[sale.id].fate = if outcome == :late { :late } else { :on_time }
+    @receipts[sale.id].arrived_at = @now()
     @cents_on_the_way -= sale.cents
     @what_if.count(sale)
   }

@@ -3,9 +3,11 @@ import icons { Icon }
 import widgets/toasts
 import ../report/explanation { Explanation, explain }
 import ../report/format
+import ../report/growth { Growth }
 import ../report/minutes { Minute }
 import ../session
 import ../sim/day { Day }
+import ./growth_chart { GrowthChart }
 
 action copy_reply(reply: Text) {
   skip if running
@@ -49,6 +51,7 @@ pub view Inspector(day: Day, number: Size) {
         <Icon name={icons.chevron_right}/>
       </button>
     </header>
+    <GrowthChart growth={Growth.of(day, number)} first={@answer.minute.first}/>
     <History answer={@answer}/>
     if @answer.missing_cents > 0 {
       <p class="missing">

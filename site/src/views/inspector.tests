@@ -52,3 +52,11 @@ test "a new day doesn't keep a minute that it hasn't reached" {
   tab.click("New day")
   expect text_of(tab, "#question").starts_with("Why did 09:1")
 }
+
+// The drawing runs for 205 seconds, and the minute was final after 113, at 74% of its total.
+test "the drawing changes color where the minute was called final" {
+  tab = open_paused()
+  expect text_of(tab, ".growth figcaption span:last-child") == "09:20:25"
+  expect tab.attribute(css(".growth .reported"), "x")?.starts_with("55.1") == true
+  expect tab.attribute(css(".growth .reported"), "y")?.starts_with("25.99") == true
+}
