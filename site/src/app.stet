@@ -1,10 +1,13 @@
+import widgets/shortcuts
 import widgets/toasts { ToastList }
 import widgets/tooltips { Tooltips }
+import ./commands
 import ./session
 import ./views/commentary { Commentary }
 import ./views/controls { Controls }
 import ./views/corrections_table { CorrectionsTable }
 import ./views/figures { Figures }
+import ./views/guide { Guide }
 import ./views/inspector { Inspector }
 import ./views/minutes_table { MinutesTable }
 import ./views/timeline { Timeline }
@@ -12,7 +15,11 @@ import ./views/top_bar { TopBar }
 import ./views/tradeoff_chart { TradeoffChart }
 
 view Page() {
-  <main>
+  var keys = shortcuts.Listener()
+
+  <main
+    on.keydown={if @keys.press(event, commands.all()) is some(shortcut) { commands.run(shortcut) }}
+  >
     <TopBar/>
     <Figures day={session.day}/>
     <section class="panel" aria-label="Timeline">
@@ -28,6 +35,7 @@ view Page() {
       <CorrectionsTable day={session.day}/>
       <MinutesTable day={session.day}/>
     </div>
+    if session.shows_guide { <Guide on.close={session.show_guide(false)}/> }
     <ToastList/>
     <Tooltips/>
   </main>

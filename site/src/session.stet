@@ -16,6 +16,7 @@ pub table Speed | factor: Int {
 var seed = opening.first_seed
 pub var day = opening.morning(@seed)
 pub var inspected = minutes.most_corrected(@day)
+pub var shows_guide = false
 pub var speed = Speed.brisk
 var is_paused = Window.matches_media("(prefers-reduced-motion: reduce)")
 
@@ -67,6 +68,8 @@ pub fn inspect(minute: Size) {
   @inspected = minute
   Window.scroll_into_view("inspector")
 }
+
+pub fn show_guide(is_shown: Bool) { @shows_guide = is_shown }
 
 pub fn start_new_day() {
   @seed += 1

@@ -17,6 +17,9 @@ pub view TopBar() {
       <button class="ghost" on.click={session.start_new_day()}>
         <Icon name={icons.rotate_ccw}/>"New day"
       </button>
+      <button class="ghost" on.click={session.show_guide(true)}>
+        <Icon name={icons.book_open}/>"How it works"
+      </button>
     </div>
   </header>
 }

@@ -1,0 +1,43 @@
+// The page's terms, for someone who hasn't met them.
+import widgets/dialog { Dialog }
+import widgets/shortcuts
+import ../commands
+import ../sim/link { heartbeat_every }
+
+pub view Guide(on.close) {
+  <Dialog class="guide" aria-labelledby="guide-title" on.close={on.close()}>
+    <header>
+      <h2 id="guide-title">"Why the numbers change"</h2>
+      <button class="primary" on.click={on.close()}>"Got it"</button>
+    </header>
+    <p>
+      "A sale belongs to the minute when it happened, but it can arrive much later, or twice. "
+      "A pipeline can never be sure that it has them all, so it has to choose when to report."
+    </p>
+    <dl class="terms">
+      <dt>"Watermark"</dt>
+      <dd>
+        "The time up to which the pipeline believes that everything has arrived. It's the slowest "
+        "store's newest timestamp, less the wait for stragglers, and it never moves backward."
+      </dd>
+      <dt>"Final"</dt>
+      <dd>"A minute's total is provisional until the watermark reaches the end of that minute."</dd>
+      <dt>"Silent"</dt>
+      <dd>
+        "A connected store sends a heartbeat every {heartbeat_every} seconds, drawn as a blue tick. "
+        "One that stops holds the watermark, since it may have sales that nobody has seen."
+      </dd>
+      <dt>"Idle"</dt>
+      <dd>
+        "After a long enough silence, the pipeline goes on without a store until it's next heard."
+      </dd>
+      <dt>"Correction"</dt>
+      <dd>
+        "A sale that arrives after its minute is final still counts, and the change is listed."
+      </dd>
+      <dt>"Duplicate"</dt>
+      <dd>"Each sale has an id, so a second copy is recognized and dropped."</dd>
+    </dl>
+    <shortcuts.Sheet class="keys" commands={commands.all()}/>
+  </Dialog>
+}
