@@ -49,8 +49,14 @@ test "the headline figures are the morning's" {
   expect tab.texts(css(".figures dd")) == [
     "09:23:38", "52 s behind the clock",
     "09:22", "23 minutes reported",
-    "$126.32", "5 sales the pipeline can't see",
+    "$126.32", "5 sales still to come",
     "$653.09", "in 22 corrections",
-    "31", "642 sales counted, once each",
+    "31", "642 sales counted once",
   ]
+}
+
+test "the page fits a phone and a tablet" {
+  tab = open_paused()
+  tab.resize(each(340, 390, 820), 800)
+  expect not tab.overflows_horizontally(css("html"))
 }

@@ -6,3 +6,6 @@ b { float: right; color: var(--foreground); }
 input { width: 100%; margin: 0; }
 .segmented { justify-self: start; }
 .row { --gap: 0.4rem; }
+
+/* On a phone the timeline comes first, so that it's on the first screen. */
+@media (max-width: 699px) { .controls { order: 1; } }

@@ -40,13 +40,13 @@ fn row_for(day: Day, index: Int) -> Row {
 pub view CorrectionsTable(day: Day) {
   var query = Query { page_size: 10 }
   live columns = [
-    column("serial", "No.", searchable: false),
-    column("arrived", "Arrived", sortable: false, searchable: false),
-    column("name", "Minute"),
+    column("serial", "No.", cell_class: "wide-only", searchable: false),
+    column("arrived", "Arrived", sortable: false, cell_class: "wide-only", searchable: false),
+    column("name", "Minute", cell_class: "card-top"),
     column("store", "Store"),
     column("cause", "Cause", sortable: false),
     column("before", "Was", sortable: false, searchable: false),
-    column("change", "Change", searchable: false),
+    column("change", "Change", cell_class: "card-top", searchable: false),
     column("after", "Became", sortable: false, searchable: false),
   ]
   live rows = List.filled_by(day.pipeline.ledger.corrections.size, index => row_for(day, index))

@@ -15,3 +15,12 @@
 dd { margin: 0; }
 dt, .note { color: var(--muted-foreground); font-size: 0.8rem; font-weight: 400; }
 .figure { font-size: 1.3rem; font-weight: 600; line-height: 1.25; }
+
+/* A phone has room for the figures, but not for their notes. */
+@media (max-width: 699px) {
+  .figures { grid-template-columns: repeat(3, minmax(0, 1fr)); gap: 0.5rem; }
+  .figures > div { padding-inline-start: 0.4rem; }
+  dt { font-size: 0.72rem; }
+  .figure { font-size: 1.05rem; }
+  .note { display: none; }
+}

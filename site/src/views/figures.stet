@@ -15,13 +15,13 @@ pub view Figures(day: Day) {
       "{@final_minutes.with_noun("minute", "minutes")} reported"
     </Figure>
     <Figure class="missing" title="Not yet arrived" figure={format.dollars(day.cents_on_the_way)}>
-      "{day.sales_on_the_way().with_noun("sale", "sales")} the pipeline can't see"
+      "{day.sales_on_the_way().with_noun("sale", "sales")} still to come"
     </Figure>
     <Figure class="late" title="Added after final" figure={format.dollars(@corrected_cents)}>
       "in {day.pipeline.ledger.corrections.size.with_noun("correction", "corrections")}"
     </Figure>
     <Figure class="copies" title="Duplicates dropped" figure={day.copies_dropped.with_commas()}>
-      "{day.pipeline.ledger.counted.size.with_noun("sale", "sales")} counted, once each"
+      "{day.pipeline.ledger.counted.size.with_noun("sale", "sales")} counted once"
     </Figure>
   </dl>
 }

@@ -31,7 +31,7 @@ pub view MinutesTable(day: Day) {
   var query = Query { page_size: 10 }
   live columns = [
     column("name", "Minute"),
-    column("status", "State"),
+    column("status", "State", cell_class: "card-top"),
     column("first", "First final", searchable: false),
     column("added", "Added", searchable: false),
     column("total", "Total now", searchable: false),

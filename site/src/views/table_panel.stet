@@ -15,7 +15,7 @@ pub view TablePanel<T: fields.Fields + Owned + Copy>(
       <h2>{title}</h2>
       <data_table.Search table={table} label={search}/>
     </header>
-    <data_table.Table table={table} label={title} cards={false} cell={cell}/>
+    <data_table.Table table={table} label={title} cell={cell}/>
     <Pagination
       page={table.page_number}
       page_count={table.page_count}

@@ -41,3 +41,8 @@ polyline { fill: none; stroke: var(--tone); stroke-width: 1.5; opacity: 0.55; ve
 .readout li { display: grid; grid-template-columns: 1.6rem 1fr; align-items: center; margin: 0; }
 .readout .actual { margin-left: 3px; }
 .ring { width: 15px; height: 15px; border-radius: 50%; }
+
+@media (max-width: 699px) {
+  .key .axis-title { order: 1; width: 100%; }
+  .readout b { display: block; }
+}

@@ -12,7 +12,7 @@ pub view TradeoffChart(day: Day) {
     <hgroup>
       <h2 id="tradeoff-title">"Report sooner, or correct less?"</h2>
       <p class="muted">
-        "Each dot is today's messages under one wait, from none to two minutes. Click one to use it."
+        "Each dot replays today with a different wait, from none to two minutes. Click one to use it."
       </p>
     </hgroup>
     <Key chart={@chart}/>
