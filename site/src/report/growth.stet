@@ -19,8 +19,11 @@ pub fn Growth.of(day: Day, minute: Size) -> Growth {
   }
 
   settled_at = day.pipeline.ledger.finals.get(minute)?.at else day.now()
-  last_event = max(max(settled_at, steps.last()?.at else 0), start + 60)
-  Growth { start, end: last_event + (last_event - start) / 6, top: max(total, 1), steps }
+  last_event = max(settled_at, steps.last()?.at else 0)
+
+  // There's a margin after the last event, but it stops at the clock.
+  end = min(last_event + (last_event - start) / 6, day.now())
+  Growth { start, end: max(end, start + 1), top: max(total, 1), steps }
 }
 
 // These give a place in percent, from the top left corner.

@@ -12,3 +12,12 @@ test "09:17 reaches its first final total by 09:18:53, and then steps up at each
   expect steps.first_where(step => step.at >= 1133) == Step { at: 1169, cents: 64_072 }
   expect steps.last() == Step { at: 1196, cents: 79_771 }
 }
+
+test "a provisional total isn't drawn into the future" {
+  day = opening.morning(opening.first_seed)
+  expect Growth.of(day, 24).end == day.now()
+}
+
+test "a minute that has only just begun is a flat line" {
+  expect Growth.of(Day(1), 0).outline() == "0,100 100,100 100,100"
+}
