@@ -60,3 +60,8 @@ test "the page fits a phone and a tablet" {
   tab.resize(each(340, 390, 820), 800)
   expect not tab.overflows_horizontally(css("html"))
 }
+
+test "the page survives someone who clicks and types at random" {
+  set_time_limit(120s)
+  open_paused().run_random_steps(60)
+}

@@ -16,12 +16,21 @@ pub fn Pipeline.now(self) -> Seconds { @watermark.now }
 pub fn Pipeline.receive(edit self, message: Message) -> Outcome? {
   claim @watermark.time == old @watermark.time and @ledger.finals == old @ledger.finals
 
+  // A message wakes its sender, and makes nobody idle.
+  claim every store: Store {
+    @watermark.source(store).is_idle
+      == (store != message.sender() and (old @watermark).source(store).is_idle)
+  }
+
   // No sale is turned away, however late it is, and none is forgotten or made up.
   claim if message is :sale(sale) { @ledger.counted.has(sale.id) }
   claim every id, sale in old @ledger.counted { @ledger.counted.get(id) == sale }
   claim every id, sale in @ledger.counted {
     (old @ledger.counted).has(id) or message == :sale(sale)
   }
+
+  // A correction that has been listed stays as it is.
+  claim every index, listed in old @ledger.corrections { @ledger.corrections.get(index) == listed }
 
   // Whoever has read a final total never sees it change without a new correction that says how.
   claim every minute in 0..@ledger.finals.size {
@@ -45,6 +54,11 @@ pub fn Pipeline.tick(edit self, policy: Policy) {
   claim every store: Store {
     source = @watermark.source(store)
     source.is_idle or @watermark.time <= max(old @watermark.time, source.latest - policy.wait)
+  }
+
+  claim every store: Store {
+    was = (old @watermark).source(store)
+    @watermark.source(store).is_idle == (was.is_idle or @now() - was.heard_at >= policy.idle_after)
   }
 
   // No minute is called final while it's still going on.
