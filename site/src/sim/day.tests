@@ -100,3 +100,12 @@ test "a what-if score is what a day that really used its policy gets" (
   expect played.what_if.counted_cents
     == replayed.pipeline.ledger.counted.values().sum(sale => sale.cents)
 }
+
+test "a stretch of time has the sales of its first second, and not those of the one after it" {
+  var day = Day(1, minutes: 2)
+  day.run_to_end()
+  for from in 0..120 {
+    expect day.receipts_between(from, from + 10)
+      == day.receipts.filter(it => from <= it.sale.at < from + 10)
+  }
+}

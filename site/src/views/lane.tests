@@ -1,5 +1,5 @@
 import test_tabs { css }
-import ../page_helpers { open_paused, shown_watermark, skip_minutes, text_of }
+import ../page_helpers { open_paused, shown_watermark, skip_minutes, style_percent, text_of }
 
 with test_tabs
 
@@ -47,4 +47,21 @@ test "a store that's left offline uploads at closing time, and can't be disconne
   tab.click("End the day")
   expect tab.is_checked("Mall connected") and tab.is_disabled("Mall connected")
   expect text_of(tab, ".figures .missing .figure") == "$0.00"
+}
+
+test "sales whose duplicates were dropped are ringed, and a retry storm shows on the line" {
+  tab = open_paused()
+  expect tab.count(css(".lane .dot.copied")) == 12
+  tab.click("Retry storm")
+  expect tab.count(css(".lane-harbor .packet.copy")) == 13
+}
+
+// Mall's last heartbeat is stamped 09:24:26, but an older straggler of its lands at 09:25:32.
+test "the shading starts at a store's newest timestamp, and its silence at its last arrival" {
+  tab = open_paused()
+  tab.click("Mall connected")
+  skip_minutes(tab, 2)
+  expect text_of(tab, ".store-mall .badge") == "Silent 58 s"
+  expect style_percent(tab, ".lane-mall .unheard", "left") == (100.0 * 1466.0 / 720.0).to_fixed(1)
+  expect style_percent(tab, ".lane-mall .unheard", "width") == (100.0 * 124.0 / 720.0).to_fixed(1)
 }
