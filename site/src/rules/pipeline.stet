@@ -2,19 +2,36 @@
 // message or letting a second pass, so the claims here cover all that the page can do to it.
 import ./ledger { Correction, Final, Ledger, Outcome }
 import ./sales { Message, Seconds, Store }
-import ./watermark { Policy, Watermark }
+import ./watermark { Policy, Source, Watermark }
 
 pub type Pipeline { pub readonly watermark: Watermark, pub readonly ledger: Ledger }
   // A minute is final exactly when the watermark has reached its end.
   claim @ledger.finals.size == @watermark.time / 60
 
-pub fn Pipeline.new() -> Pipeline { Pipeline { watermark: Watermark(), ledger: Ledger() } }
+pub fn Pipeline.new() -> Pipeline {
+  claim result.now() == 0 and result.ledger.counted.is_empty()
+  claim every store: Store { result.watermark.source(store) == Source {} }
+
+  Pipeline { watermark: Watermark(), ledger: Ledger() }
+}
 
 pub fn Pipeline.now(self) -> Seconds { @watermark.now }
 
 // Returns what became of the sale, or none for a heartbeat.
 pub fn Pipeline.receive(edit self, message: Message) -> Outcome? {
   claim @watermark.time == old @watermark.time and @ledger.finals == old @ledger.finals
+  claim @now() == old @now()
+
+  // A message vouches for its own store, and only up to its timestamp. So a store that's uploading
+  // old sales still holds the watermark, though it's no longer silent.
+  claim every store: Store {
+    (was, source) = ((old @watermark).source(store), @watermark.source(store))
+    if store == message.sender() {
+      source.latest == max(was.latest, min(message.stamp(), @now())) and source.heard_at == @now()
+    } else {
+      source == was
+    }
+  }
 
   // A message wakes its sender, and makes nobody idle.
   claim every store: Store {
@@ -28,6 +45,17 @@ pub fn Pipeline.receive(edit self, message: Message) -> Outcome? {
   claim every id, sale in @ledger.counted {
     (old @ledger.counted).has(id) or message == :sale(sale)
   }
+
+  // The result says what really became of it.
+  claim match message {
+    :heartbeat(_, _) => result is none
+    :sale(sale) if (old @ledger.counted).has(sale.id) => result == Outcome.duplicate
+    :sale(sale) if 60 * (sale.minute() + 1) <= @watermark.time => result == Outcome.late
+    :sale(_) => result == Outcome.on_time
+  }
+
+  claim @ledger.corrections.size
+    == old @ledger.corrections.size + (if result == Outcome.late { 1 } else { 0 })
 
   // A correction that has been listed stays as it is.
   claim every index, listed in old @ledger.corrections { @ledger.corrections.get(index) == listed }
@@ -50,19 +78,30 @@ pub fn Pipeline.receive(edit self, message: Message) -> Outcome? {
 
 // Lets one second pass, and calls final each minute that the watermark has left behind.
 pub fn Pipeline.tick(edit self, policy: Policy) {
+  claim @now() == old @now() + 1 and @now() == @watermark.now
   claim @watermark.time >= old @watermark.time
   claim every store: Store {
     source = @watermark.source(store)
     source.is_idle or @watermark.time <= max(old @watermark.time, source.latest - policy.wait)
   }
 
+  // Nothing else holds it, and it stays put if every store is idle.
+  claim @watermark.time == (old @watermark).next_time(policy)
+
+  // Time can make a store idle, and changes nothing else that's known of it.
   claim every store: Store {
     was = (old @watermark).source(store)
-    @watermark.source(store).is_idle == (was.is_idle or @now() - was.heard_at >= policy.idle_after)
+    @watermark.source(store)
+      == Source { ..was, is_idle: was.is_idle or @now() - was.heard_at >= policy.idle_after }
   }
 
   // No minute is called final while it's still going on.
   claim 60 * @ledger.finals.size <= @now()
+
+  // A minute that becomes final is reported at the total that it has, and at the clock's time.
+  claim every minute in old @ledger.finals.size..@ledger.finals.size {
+    @ledger.finals[minute] == Final { cents: @ledger.total(minute), at: @now() }
+  }
 
   // Time alone changes no total, and nothing that has been reported.
   claim every minute: Int { @ledger.total(minute) == (old @ledger).total(minute) }
@@ -70,5 +109,11 @@ pub fn Pipeline.tick(edit self, policy: Policy) {
   claim every minute, first in old @ledger.finals { @ledger.finals.get(minute) == first }
 
   @watermark.tick(policy)
-  while @ledger.finals.size < @watermark.time / 60 { @ledger.finalize_next(@watermark.now) }
+  while @ledger.finals.size < @watermark.time / 60 {
+    invariant every minute in old @ledger.finals.size..@ledger.finals.size {
+      @ledger.finals[minute] == Final { cents: @ledger.total(minute), at: @watermark.now }
+    }
+
+    @ledger.finalize_next(@watermark.now)
+  }
 }

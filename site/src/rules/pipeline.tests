@@ -33,6 +33,23 @@ test "a leap of the watermark makes several minutes final at once" {
   expect pipeline.ledger.finals.map(first => first.at) == [201, 201, 201]
 }
 
+test "a store that's uploading old sales holds the watermark at the newest of them" {
+  var pipeline = Pipeline()
+  uploader = Store.all[each(0..5)]
+  pass(edit pipeline, 300)
+  for store in Store.all {
+    if store != uploader { _ = pipeline.receive(:heartbeat(store, 300)) }
+  }
+
+  for (id, at, watermark) in [(1, 69, 59), (2, 30, 59), (3, 130, 120)] {
+    expect pipeline.receive(:sale(Sale { id, store: uploader, at, cents: 5 })) == Outcome.on_time
+    pass(edit pipeline, 1)
+    expect pipeline.watermark.time == watermark
+  }
+
+  expect pipeline.ledger.finals == [Final { cents: 5, at: 303 }, Final { cents: 5, at: 303 }]
+}
+
 type Small = Int where 0 <= it <= 11
 type Step = deliver(id: Small) | beat(Store) | pass(tens: Small, wait: Small, idle_after: Small)
 

@@ -24,7 +24,11 @@ pub fn Sale.minute(self) -> Int {
 // A heartbeat gives a store's time, so that a store with no customers isn't taken to be silent.
 pub type Message = sale(Sale) | heartbeat(store: Store, at: Seconds)
 
+// The pipeline's code and its claims both call these two, so a slip here would be in both.
 pub fn Message.sender(self) -> Store {
+  claim if self is :sale(sale) { result == sale.store }
+  claim if self is :heartbeat(store, _) { result == store }
+
   match self {
     :sale(sale) => sale.store
     :heartbeat(store, _) => store
@@ -32,6 +36,9 @@ pub fn Message.sender(self) -> Store {
 }
 
 pub fn Message.stamp(self) -> Seconds {
+  claim if self is :sale(sale) { result == sale.at }
+  claim if self is :heartbeat(_, at) { result == at }
+
   match self {
     :sale(sale) => sale.at
     :heartbeat(_, at) => at

@@ -51,9 +51,16 @@ pub fn Watermark.slowest(self) -> Store? {
   Store.all.filter(store => not @source(store).is_idle).min_by(store => @source(store).latest)
 }
 
+// Where the rules put the watermark a second from now. Those who drive it claim that it gets there.
+pub spec fn Watermark.next_time(self, policy: Policy) -> Int {
+  holders = @sources.filter(it => not it.is_idle and @now + 1 - it.heard_at < policy.idle_after)
+  oldest = holders.map(it => it.latest).min() else return @time
+  max(@time, oldest - policy.wait)
+}
+
 // Lets one second pass.
 pub fn Watermark.tick(edit self, policy: Policy) {
-  claim @now == old @now + 1
+  claim @now == old @now + 1 and @time == (old self).next_time(policy)
 
   // It never moves backward, whatever the policy has been changed to.
   claim @time >= old @time
