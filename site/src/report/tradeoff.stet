@@ -38,7 +38,7 @@ pub data Chart { curves: List<Curve>, actual: Point, delay: Axis, error: Axis }
 
 pub fn Chart.of(day: Day) -> Chart {
   counted = day.what_if.counted_cents
-  actual = point_for(Score.of(day.pipeline.ledger), counted)
+  actual = point_for(Score.of(day.pipeline.ledger, day.minutes), counted)
   curves = day.what_if.families.map(family => Curve {
     idle_after: family.idle_after,
     choices: family.trials.map(it => Choice {

@@ -10,9 +10,13 @@ import ./watermark { Policy, Watermark }
 // what arrived after that.
 pub data Score { final_minutes: Int = 0, total_delay: Int = 0, late_cents: Int = 0 }
 
-pub fn Score.of(ledger: Ledger) -> Score {
-  var score = Score { late_cents: ledger.corrected_cents() }
-  for first in ledger.finals { score.finalize_next(first.at) }
+// Only a day's own `minutes` are scored. The clock runs on after closing time until the last sale
+// is in, and the empty minutes that go final meanwhile would flatter the mean.
+pub fn Score.of(ledger: Ledger, minutes: Size) -> Score {
+  late_cents =
+    ledger.corrections.sum(it => if it.sale.minute() < minutes { it.sale.cents } else { 0 })
+  var score = Score { late_cents }
+  for first in ledger.finals[..min(ledger.finals.size, minutes)] { score.finalize_next(first.at) }
   score
 }
 
@@ -35,15 +39,19 @@ pub data Trial { policy: Policy, score: Score = Score {} }
 // The trials that share an idle limit.
 pub data Family { key idle_after: Seconds, watermark: Watermark, trials: List<Trial> }
 
-pub type WhatIf { pub readonly families: List<Family>, pub readonly counted_cents: Int = 0 }
+pub type WhatIf {
+  pub readonly minutes: Size,
+  pub readonly families: List<Family>,
+  pub readonly counted_cents: Int = 0,
+}
 
-pub fn WhatIf.new(waits: [Int], idle_limits: [Int]) -> WhatIf {
+pub fn WhatIf.new(waits: [Int], idle_limits: [Int], minutes: Size) -> WhatIf {
   families = idle_limits.map(idle_after => {
     trials = waits.map(wait => Trial { policy: Policy { wait, idle_after } })
     Family { idle_after, watermark: Watermark(), trials }
   })
 
-  WhatIf { families }
+  WhatIf { minutes, families }
 }
 
 pub fn WhatIf.hear(edit self, message: Message) {
@@ -65,9 +73,8 @@ pub fn WhatIf.tick(edit self) {
     family.watermark.tick(Policy { wait: 0, idle_after: family.idle_after })
     (now, time) = (family.watermark.now, family.watermark.time)
     for edit trial in family.trials {
-      while 60 * (trial.score.final_minutes + 1) <= time - trial.policy.wait {
-        trial.score.finalize_next(now)
-      }
+      due = min((time - trial.policy.wait) / 60, @minutes)
+      while trial.score.final_minutes < due { trial.score.finalize_next(now) }
     }
   }
 }

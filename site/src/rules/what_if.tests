@@ -4,8 +4,14 @@ test "a score has the mean delay of the final minutes, and the share that came l
   ledger.finalize_next(70)
   ledger.finalize_next(155)
   _ = ledger.record(Sale { id: 2, store: :mall, at: 20, cents: 100 }, 160)
-  expect Score.of(ledger).mean_delay() == 22.5
-  expect Score.of(ledger).error_percent(800) == 12.5
+  expect Score.of(ledger, 5).mean_delay() == 22.5
+  expect Score.of(ledger, 5).error_percent(800) == 12.5
+}
+
+test "a minute after closing time isn't scored" {
+  var ledger = Ledger()
+  for _ in 0..3 { ledger.finalize_next(200) }
+  expect Score.of(ledger, 2) == Score { final_minutes: 2, total_delay: 140 + 80 }
 }
 
 expect Score {}.mean_delay() == 0.0 and Score {}.error_percent(0) == 0.0

@@ -49,7 +49,7 @@ pub fn Day.new(seed: Int, minutes: Size = trading_minutes) -> Day {
   Day {
     minutes,
     pipeline: Pipeline(),
-    what_if: WhatIf(waits, idle_limits),
+    what_if: WhatIf(waits, idle_limits, minutes),
     links: Store.all.map(store => Link(store, random.stream(seed, 1 + Int(store)))),
     customers: random.stream(seed, 0),
   }

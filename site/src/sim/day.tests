@@ -96,9 +96,65 @@ test "a what-if score is what a day that really used its policy gets" (
   }
 
   trial = played.what_if.families[family].trials[wait]
-  expect trial == Trial { policy: replayed.policy, score: Score.of(replayed.pipeline.ledger) }
+  expect trial == Trial { policy: replayed.policy, score: Score.of(replayed.pipeline.ledger, 30) }
   expect played.what_if.counted_cents
     == replayed.pipeline.ledger.counted.values().sum(sale => sale.cents)
+}
+
+// An outage's start and length are in minutes, so it can outlast any idle limit, and the day.
+type Minutes = Int where 0 <= it <= 14
+data Outage { store: Store, start: Minutes, length: Minutes }
+type Outages = List<Outage> where it.size <= 6
+
+fn play_to_close(seed: Int, policy: Policy, outages: [Outage]) -> Day {
+  var day = Day(seed, minutes: 15)
+  day.policy = policy
+  for minute in 0..day.minutes {
+    for outage in outages.filter(it => it.start == minute) {
+      day.set_connection(outage.store, :offline_until(60 * (minute + outage.length)))
+    }
+
+    day.run(60)
+  }
+
+  day.run_to_end()
+  day
+}
+
+// Scores a day that's over without any of the chart's code.
+fn closing_score(day: Day) -> Score {
+  delays = List.filled_by(day.minutes, it => day.pipeline.ledger.finals[it].at - 60 * (it + 1))
+  late_cents = day.receipts.filter(it => it.fate == :late).sum(it => it.sale.cents)
+  Score { final_minutes: day.minutes, total_delay: delays.sum(), late_cents }
+}
+
+// No other policy ends a day later, so when this one's is over, every score is complete.
+const slowest_policy = Policy { wait: 120, idle_after: 600 }
+
+test "at closing time each of the 39 scores is a real day's, after outages beyond every limit" {
+  set_time_limit(120s)
+  outages = [
+    Outage { store: :mall, start: 1, length: 12 },
+    Outage { store: :harbor, start: 2, length: 14 },
+  ]
+  trials = play_to_close(3, slowest_policy, outages).what_if.families.flat_map(it => it.trials)
+  expect trials.size == 39
+  for trial in trials {
+    expect trial.score.late_cents > 0
+    expect trial.score == closing_score(play_to_close(3, trial.policy, outages))
+  }
+}
+
+test "whatever the outages, a what-if score at closing time is a real day's" (
+  seed: u8,
+  wait: Tens,
+  outages: Outages,
+) {
+  set_time_limit(120s)
+  trial = play_to_close(seed, slowest_policy, outages).what_if.families[seed % 3].trials[wait]
+  real = play_to_close(seed, trial.policy, outages)
+  expect trial.score == closing_score(real)
+  expect Score.of(real.pipeline.ledger, real.minutes) == closing_score(real)
 }
 
 test "a stretch of time has the sales of its first second, and not those of the one after it" {
