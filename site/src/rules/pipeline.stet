@@ -7,6 +7,17 @@ import ./watermark { Policy, Source, Watermark }
 pub type Pipeline { pub readonly watermark: Watermark, pub readonly ledger: Ledger }
   // A minute is final exactly when the watermark has reached its end.
   claim @ledger.finals.size == @watermark.time / 60
+  claim every method { @follows(old self) }
+
+// Nothing that `earlier` told anyone has been taken back: neither the clock nor the watermark is
+// behind it, and its counted sales, first reports and corrections are all there, unchanged.
+pub spec fn Pipeline.follows(self, earlier: Pipeline) -> Bool {
+  @watermark.now >= earlier.watermark.now
+    and @watermark.time >= earlier.watermark.time
+    and @ledger.finals.starts_with(earlier.ledger.finals)
+    and @ledger.corrections.starts_with(earlier.ledger.corrections)
+    and every id, sale in earlier.ledger.counted { @ledger.counted.get(id) == sale }
+}
 
 pub fn Pipeline.new() -> Pipeline {
   claim result.now() == 0 and result.ledger.counted.is_empty()

@@ -3,7 +3,7 @@
 import random { Rng }
 import ../rules/pipeline { Pipeline }
 import ../rules/sales { Message, Sale, Seconds, Store }
-import ../rules/watermark { Policy }
+import ../rules/watermark { Policy, Source, Watermark }
 import ../rules/what_if { WhatIf }
 import ./link { Conditions, Connection, Link, Percent, longest_retry }
 import ./tills
@@ -44,6 +44,10 @@ pub type Day {
   // The customers have their own generator, so nothing that's done to the lines changes the sales.
   customers: Rng,
 }
+  // Whatever is done to a day, its watermark doesn't move backward, and what was reported stays.
+  claim every method { @pipeline.follows(old @pipeline) }
+  // Only the passing of time reaches the pipeline at all.
+  claim every pub method except [run, run_to_end] { identical(@pipeline, old @pipeline) }
 
 pub fn Day.new(seed: Int, minutes: Size = trading_minutes) -> Day {
   Day {
@@ -94,9 +98,28 @@ pub fn Day.resend_recent(edit self) {
 pub fn Day.jam(edit self, seconds: Seconds) { @jammed_until = @now() + seconds }
 
 pub fn Day.run(edit self, seconds: Int) {
+  claim @is_over() or @now() == old @now() + max(seconds, 0)
+  claim @policy == old @policy
+  claim silent_stores_held(old @pipeline.watermark, @pipeline.watermark, @policy)
+
   for _ in 0..seconds {
+    invariant silent_stores_held(old @pipeline.watermark, @pipeline.watermark, @policy)
+
     if @is_over() { return }
     @tick()
+  }
+}
+
+// A store that wasn't heard in between has held the watermark, unless it was already idle or its
+// silence has reached the limit.
+spec fn silent_stores_held(before: Watermark, after: Watermark, policy: Policy) -> Bool {
+  every store: Store {
+    (was, source) = (before.source(store), after.source(store))
+    if source.heard_at <= before.now
+        and not was.is_idle
+        and after.now - was.heard_at < policy.idle_after {
+      source == was and after.time <= max(before.time, was.latest - policy.wait)
+    }
   }
 }
 
@@ -105,12 +128,37 @@ pub fn Day.run_to_end(edit self) {
 }
 
 fn Day.tick(edit self) {
+  // Each second moves the watermark as the day's own settings say.
+  claim @now() == old @now() + 1 and @policy == old @policy
+  claim @pipeline.watermark.time == (old @pipeline.watermark).next_time(@policy)
+
+  // A store that isn't heard in it is declared idle by the day's own limit.
+  claim every store: Store {
+    (was, source) = ((old @pipeline.watermark).source(store), @pipeline.watermark.source(store))
+    source.heard_at == @now()
+      or source
+        == Source { ..was, is_idle: was.is_idle or @now() - was.heard_at >= @policy.idle_after }
+  }
+
   @pipeline.tick(@policy)
   @what_if.tick()
   conditions = Conditions { duplicate_percent: @duplicate_percent, is_jammed: @is_jammed() }
+  spec ticked = @pipeline.watermark
   for store in Store.all {
+    invariant has_only_heard(ticked, @pipeline.watermark)
+
     if @is_open() { @trade(store, conditions) } else { @links[Int(store)].connection = :online }
-    for message in @links[Int(store)].tick(@now(), conditions) { @deliver(message) }
+    for message in @links[Int(store)].tick(@now(), conditions) {
+      invariant has_only_heard(ticked, @pipeline.watermark)
+
+      @deliver(message)
+    }
+  }
+}
+
+spec fn has_only_heard(before: Watermark, after: Watermark) -> Bool {
+  after.now == before.now and every store: Store {
+    after.source(store) == before.source(store) or after.source(store).heard_at == after.now
   }
 }
 

@@ -33,8 +33,13 @@ test "whatever is done to it, a day ends with every total equal to the tills'" (
   set_time_limit(120s)
   var day = Day(seed, minutes: 5)
   for meddling in meddlings {
+    earlier = copy day.pipeline
     meddle(edit day, meddling)
     day.run(15)
+    expect day.pipeline.watermark.time >= earlier.watermark.time
+    expect day.pipeline.ledger.finals.starts_with(earlier.ledger.finals)
+    expect day.pipeline.ledger.corrections.starts_with(earlier.ledger.corrections)
+
     missing = day.receipts.filter(receipt => receipt.fate == :on_the_way)
     expect day.sales_on_the_way() == missing.size
     expect day.cents_on_the_way == missing.sum(receipt => receipt.sale.cents)

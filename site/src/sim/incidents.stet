@@ -30,6 +30,9 @@ pub fn can_start(day: Day, incident: Incident) -> Bool {
 }
 
 pub fn start(edit day: Day, incident: Incident) {
+  // An incident only troubles the lines, so it can't move the watermark or change a report.
+  claim identical(day.pipeline, old day.pipeline) and day.policy == old day.policy
+
   if not can_start(day, incident) { return }
 
   match incident {
