@@ -4,10 +4,23 @@ import ./ledger { Correction, Final, Ledger, Outcome }
 import ./sales { Message, Seconds, Store }
 import ./watermark { Policy, Source, Watermark }
 
-pub type Pipeline { pub readonly watermark: Watermark, pub readonly ledger: Ledger }
+pub type Event = second | arrival(Message)
+
+pub type Pipeline {
+  pub readonly watermark: Watermark,
+  pub readonly ledger: Ledger,
+  // All that has happened to it, in order. Only proofs have this, so it costs the page nothing.
+  pub readonly history: ProofOnly<List<Event>> = proof_only([]),
+}
+  // The sales that are counted are just those that have arrived.
+  claim every id: Int { @ledger.counted.has(id) == has_arrived(@history, id) }
   // A minute is final exactly when the watermark has reached its end.
   claim @ledger.finals.size == @watermark.time / 60
   claim every method { @follows(old self) }
+
+pub spec fn has_arrived(history: [Event], id: Int) -> Bool {
+  history.any(event => event is :arrival(:sale(sale)) and sale.id == id)
+}
 
 // Nothing that `earlier` told anyone has been taken back: neither the clock nor the watermark is
 // behind it, and its counted sales, first reports and corrections are all there, unchanged.
@@ -20,7 +33,7 @@ pub spec fn Pipeline.follows(self, earlier: Pipeline) -> Bool {
 }
 
 pub fn Pipeline.new() -> Pipeline {
-  claim result.now() == 0 and result.ledger.counted.is_empty()
+  claim result.now() == 0 and result.ledger.counted.is_empty() and result.history.is_empty()
   claim every store: Store { result.watermark.source(store) == Source {} }
 
   Pipeline { watermark: Watermark(), ledger: Ledger() }
@@ -31,7 +44,7 @@ pub fn Pipeline.now(self) -> Seconds { @watermark.now }
 // Returns what became of the sale, or none for a heartbeat.
 pub fn Pipeline.receive(edit self, message: Message) -> Outcome? {
   claim @watermark.time == old @watermark.time and @ledger.finals == old @ledger.finals
-  claim @now() == old @now()
+  claim @now() == old @now() and @history == old @history + [:arrival(message)]
 
   // A message vouches for its own store, and only up to its timestamp. So a store that's uploading
   // old sales still holds the watermark, though it's no longer silent.
@@ -82,6 +95,7 @@ pub fn Pipeline.receive(edit self, message: Message) -> Outcome? {
     }
   }
 
+  @history = proof_only(@history + [:arrival(message)])
   @watermark.hear(message.sender(), message.stamp())
   :sale(sale) = message else return none
   @ledger.record(sale, @watermark.now)
@@ -90,6 +104,7 @@ pub fn Pipeline.receive(edit self, message: Message) -> Outcome? {
 // Lets one second pass, and calls final each minute that the watermark has left behind.
 pub fn Pipeline.tick(edit self, policy: Policy) {
   claim @now() == old @now() + 1 and @now() == @watermark.now
+  claim @history == old @history + [:second]
   claim @watermark.time >= old @watermark.time
   claim every store: Store {
     source = @watermark.source(store)
@@ -119,6 +134,7 @@ pub fn Pipeline.tick(edit self, policy: Policy) {
   claim @ledger.counted == old @ledger.counted and @ledger.corrections == old @ledger.corrections
   claim every minute, first in old @ledger.finals { @ledger.finals.get(minute) == first }
 
+  @history = proof_only(@history + [:second])
   @watermark.tick(policy)
   while @ledger.finals.size < @watermark.time / 60 {
     invariant every minute in old @ledger.finals.size..@ledger.finals.size {

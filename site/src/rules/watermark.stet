@@ -93,3 +93,24 @@ pub fn Watermark.tick(edit self, policy: Policy) {
 
   if @slowest() is some(store) { @time = max(@time, @source(store).latest - policy.wait) }
 }
+
+// Both have heard the same news, and `eager` doesn't wait at all.
+pub spec fn is_shifted(eager: Watermark, waiting: Watermark, wait: Int) -> Bool {
+  waiting.now == eager.now
+    and waiting.time == max(eager.time - wait, 0)
+    and every store: Store { waiting.source(store) == eager.source(store) }
+}
+
+// A wait that never changes only shifts the watermark back.
+pub proof fn wait_only_shifts(eager: Watermark, waiting: Watermark, policy: Policy) {
+  require is_shifted(eager, waiting, policy.wait)
+  claim waiting.next_time(policy)
+    == max(eager.next_time(Policy { ..policy, wait: 0 }) - policy.wait, 0)
+
+  prove every index in 0..Store.all.size {
+    waiting.source(Store.all[index]) == eager.source(Store.all[index])
+      and waiting.sources[index] == eager.sources[index]
+  }
+
+  prove waiting.sources == eager.sources
+}

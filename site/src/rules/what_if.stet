@@ -2,9 +2,13 @@
 //
 // A wait that never changes only shifts the watermark back. So one watermark that doesn't wait at
 // all can stand in for every policy with the same idle limit.
-import ./ledger { Ledger }
-import ./sales { Message, Sale, Seconds }
-import ./watermark { Policy, Watermark }
+import ./ledger { Final, Ledger }
+import ./pipeline { Event, has_arrived }
+import ./replay { replay }
+import ./sales { Message, Seconds, Store }
+import ./watermark { Policy, Source, Watermark, is_shifted, wait_only_shifts }
+
+part proofs/what_if
 
 // `total_delay` adds up how long after its end each minute was called final, and `late_cents` is
 // what arrived after that.
@@ -12,7 +16,23 @@ pub data Score { final_minutes: Int = 0, total_delay: Int = 0, late_cents: Int =
 
 // Only a day's own `minutes` are scored. The clock runs on after closing time until the last sale
 // is in, and the empty minutes that go final meanwhile would flatter the mean.
+// What a score means, in terms of a real ledger.
+pub spec fn Score.describes(self, ledger: Ledger, minutes: Int) -> Bool {
+  @final_minutes == min(ledger.finals.size, minutes)
+    and @total_delay == delay_of(ledger.finals, @final_minutes)
+    and @late_cents
+      == ledger.corrections.sum(it => if it.sale.minute() < minutes { it.sale.cents } else { 0 })
+}
+
+// Adds up how long after its end each of the first `count` minutes was called final.
+spec fn delay_of(finals: [Final], count: Int) -> Int {
+  if count <= 0 or count > finals.size { return 0 }
+  delay_of(finals, count - 1) + finals[count - 1].at - 60 * count
+}
+
 pub fn Score.of(ledger: Ledger, minutes: Size) -> Score {
+  claim result.describes(ledger, minutes)
+
   late_cents =
     ledger.corrections.sum(it => if it.sale.minute() < minutes { it.sale.cents } else { 0 })
   var score = Score { late_cents }
@@ -23,6 +43,17 @@ pub fn Score.of(ledger: Ledger, minutes: Size) -> Score {
 fn Score.finalize_next(edit self, now: Seconds) {
   @final_minutes += 1
   @total_delay += now - 60 * @final_minutes
+}
+
+fn Score.finalize_until(edit self, due: Int, now: Seconds) {
+  claim @is_caught_up(old self, due, now)
+
+  while @final_minutes < due {
+    invariant @total_delay
+      == old @total_delay + added_delay(old @final_minutes, @final_minutes, now)
+
+    @finalize_next(now)
+  }
 }
 
 pub fn Score.mean_delay(self) -> F64 {
@@ -43,9 +74,25 @@ pub type WhatIf {
   pub readonly minutes: Size,
   pub readonly families: List<Family>,
   pub readonly counted_cents: Int = 0,
+  pub readonly history: ProofOnly<List<Event>> = proof_only([]),
+}
+  claim every family in @families { family.is_right(@history, @minutes) }
+
+// Each trial has the score of a real pipeline that used its policy for all of this history.
+spec fn Family.is_right(self, history: [Event], minutes: Int) -> Bool {
+  every trial in @trials {
+    trial.policy.idle_after == @idle_after and trial.is_right(@watermark, history, minutes)
+  }
+}
+
+spec fn Trial.is_right(self, watermark: Watermark, history: [Event], minutes: Int) -> Bool {
+  real = replay(history, @policy) else return true
+  @score.describes(real.ledger, minutes) and is_shifted(watermark, real.watermark, @policy.wait)
 }
 
 pub fn WhatIf.new(waits: [Int], idle_limits: [Int], minutes: Size) -> WhatIf {
+  claim result.history.is_empty() and result.minutes == minutes and result.counted_cents == 0
+
   families = idle_limits.map(idle_after => {
     trials = waits.map(wait => Trial { policy: Policy { wait, idle_after } })
     Family { idle_after, watermark: Watermark(), trials }
@@ -54,27 +101,44 @@ pub fn WhatIf.new(waits: [Int], idle_limits: [Int], minutes: Size) -> WhatIf {
   WhatIf { minutes, families }
 }
 
-pub fn WhatIf.hear(edit self, message: Message) {
-  for edit family in @families { family.watermark.hear(message.sender(), message.stamp()) }
+// Whether a sale is a copy doesn't depend on the policy, so the real pipeline's answer serves for
+// all.
+pub fn WhatIf.receive(edit self, message: Message, is_copy: Bool) {
+  proved require if message is :sale(sale) { is_copy == has_arrived(@history, sale.id) }
+  claim @history == old @history + [:arrival(message)] and @minutes == old @minutes
+
+  for edit family in @families { family.receive(message, is_copy) }
+  if message is :sale(sale) and not is_copy { @counted_cents += sale.cents }
+  @history = proof_only(@history + [:arrival(message)])
 }
 
-// Counts a sale that has just arrived for the first time.
-pub fn WhatIf.count(edit self, sale: Sale) {
-  @counted_cents += sale.cents
-  for edit family in @families {
-    for edit trial in family.trials {
+fn Family.receive(edit self, message: Message, is_copy: Bool) {
+  @watermark.hear(message.sender(), message.stamp())
+  if message is :sale(sale) and not is_copy {
+    for edit trial in @trials {
       if sale.minute() < trial.score.final_minutes { trial.score.late_cents += sale.cents }
     }
   }
 }
 
 pub fn WhatIf.tick(edit self) {
+  claim @history == old @history + [:second] and @minutes == old @minutes
+
   for edit family in @families {
-    family.watermark.tick(Policy { wait: 0, idle_after: family.idle_after })
-    (now, time) = (family.watermark.now, family.watermark.time)
-    for edit trial in family.trials {
-      due = min((time - trial.policy.wait) / 60, @minutes)
-      while trial.score.final_minutes < due { trial.score.finalize_next(now) }
-    }
+    spec before = family
+    family.tick(@minutes)
+    proof tick_keeps_family_right(before, family, @history, @minutes)
+  }
+
+  @history = proof_only(@history + [:second])
+}
+
+fn Family.tick(edit self, minutes: Size) {
+  claim @has_ticked(old self, minutes)
+
+  @watermark.tick(Policy { wait: 0, idle_after: @idle_after })
+  (now, time) = (@watermark.now, @watermark.time)
+  for edit trial in @trials {
+    trial.score.finalize_until(min((time - trial.policy.wait) / 60, minutes), now)
   }
 }

@@ -1,3 +1,5 @@
+import ./sales { Sale }
+
 test "a score has the mean delay of the final minutes, and the share that came late" {
   var ledger = Ledger()
   _ = ledger.record(Sale { id: 1, store: :mall, at: 10, cents: 700 }, 15)

@@ -1,6 +1,7 @@
 // One trading day: the stores, their lines and the pipeline. Unlike the pipeline, a day knows of
 // every sale as soon as it's made, so the page can show what's still missing.
 import random { Rng }
+import ../rules/ledger { Outcome }
 import ../rules/pipeline { Pipeline }
 import ../rules/sales { Message, Sale, Seconds, Store }
 import ../rules/watermark { Policy, Source, Watermark }
@@ -44,6 +45,9 @@ pub type Day {
   // The customers have their own generator, so nothing that's done to the lines changes the sales.
   customers: Rng,
 }
+  // The other policies are scored on the very seconds and messages that the pipeline has had.
+  claim @what_if.history == @pipeline.history and @what_if.minutes == @minutes
+  claim @what_if.counted_cents == @pipeline.ledger.counted.values().sum(sale => sale.cents)
   // Whatever is done to a day, its watermark doesn't move backward, and what was reported stays.
   claim every method { @pipeline.follows(old @pipeline) }
   // Only the passing of time reaches the pipeline at all.
@@ -171,8 +175,9 @@ fn Day.trade(edit self, store: Store, conditions: Conditions) {
 }
 
 fn Day.deliver(edit self, message: Message) {
-  @what_if.hear(message)
-  outcome = @pipeline.receive(message) else return
+  received = @pipeline.receive(message)
+  @what_if.receive(message, received == Outcome.duplicate)
+  outcome = received else return
   :sale(sale) = message else return
   if outcome == :duplicate {
     @receipts[sale.id].copies_dropped += 1
@@ -181,6 +186,5 @@ fn Day.deliver(edit self, message: Message) {
     @receipts[sale.id].fate = if outcome == :late { :late } else { :on_time }
     @receipts[sale.id].arrived_at = @now()
     @cents_on_the_way -= sale.cents
-    @what_if.count(sale)
   }
 }
