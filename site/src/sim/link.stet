@@ -36,7 +36,28 @@ table straggler_chance(store: Store) -> F64 {
   :summit            => 0.35
 }
 
-pub fn Link.new(store: Store, take rng: Rng) -> Link { Link { store, rng } }
+pub fn Link.new(store: Store, take rng: Rng) -> Link {
+  claim every sale: Sale { not result.may_deliver(sale) }
+
+  Link { store, rng }
+}
+
+// The sale is waiting in the store, or is on the wire.
+pub spec fn Link.carries(self, sale: Sale) -> Bool {
+  @backlog.has(sale) or any packet in @packets { packet.message == :sale(sale) }
+}
+
+pub spec fn Link.may_deliver(self, sale: Sale) -> Bool {
+  @carries(sale) or @recently_sent.has(sale)
+}
+
+// Since it was `earlier`, it hasn't lost a sale, changed one or made one up.
+spec fn Link.keeps_sales_of(self, earlier: Link) -> Bool {
+  every sale: Sale {
+    (@carries(sale) or not earlier.carries(sale))
+      and (earlier.may_deliver(sale) or not @may_deliver(sale))
+  }
+}
 
 pub fn Link.is_online(self) -> Bool { @connection == :online }
 
@@ -44,6 +65,14 @@ pub fn Link.is_online(self) -> Bool { @connection == :online }
 pub fn Link.is_blocked(self) -> Bool { not @is_online() or not @backlog.is_empty() }
 
 pub fn Link.send(edit self, sale: Sale, conditions: Conditions) {
+  claim every other: Sale {
+    @carries(other) == (other == sale or (old self).carries(other))
+  }
+
+  claim every other: Sale {
+    if @may_deliver(other) { other == sale or (old self).may_deliver(other) }
+  }
+
   if @is_blocked() {
     @backlog.push(sale)
   } else {
@@ -55,6 +84,15 @@ pub fn Link.send(edit self, sale: Sale, conditions: Conditions) {
 // Runs the second `now`, and returns the messages that arrive in it. Those that had left before the
 // store went offline still arrive.
 pub fn Link.tick(edit self, now: Seconds, conditions: Conditions) -> List<Message> {
+  // A sale leaves the line only by arriving, and arrives just as it was sent.
+  claim every sale: Sale {
+    if (old self).carries(sale) { @carries(sale) or result.has(:sale(sale)) }
+  }
+
+  claim every sale: Sale {
+    if @may_deliver(sale) or result.has(:sale(sale)) { (old self).may_deliver(sale) }
+  }
+
   if @connection is :offline_until(end) and now >= end { @connection = :online }
   if @is_online() { @upload_backlog(now, conditions) }
 
@@ -70,6 +108,8 @@ pub fn Link.tick(edit self, now: Seconds, conditions: Conditions) -> List<Messag
 }
 
 pub fn Link.resend_recent(edit self, now: Seconds) {
+  claim @keeps_sales_of(old self)
+
   if not @is_online() { return }
   for sale in copy @recently_sent {
     trip = @rng.between(shortest_trip, longest_retry)
@@ -79,6 +119,8 @@ pub fn Link.resend_recent(edit self, now: Seconds) {
 
 // A backlog is uploaded in order, and a long one in bigger batches.
 fn Link.upload_backlog(edit self, now: Seconds, conditions: Conditions) {
+  claim @keeps_sales_of(old self)
+
   for _ in 0..@backlog.size.ceil_div(30) {
     sale = @backlog.remove(0)
     @dispatch(sale, now, shortest_trip, conditions)

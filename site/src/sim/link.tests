@@ -52,6 +52,13 @@ test "an offline store is silent, and then uploads its backlog in order before a
   expect link.is_online() and arrived[60] is :heartbeat(_, _)
 }
 
+test "a whole day's backlog arrives complete, with its own timestamps" {
+  var link = new_link()
+  link.connection = :offline_until(28_801)
+  arrived = run(edit link, 1, 29_100, 28_800).filter(message => message is :sale(_))
+  expect arrived.map(message => message.stamp()) == List.filled_by(5760, i => 5 * i + 5)
+}
+
 test "a retry storm repeats the last two minutes, unless the store is offline" {
   var link = new_link()
   _ = run(edit link, 1, 300, 300)
