@@ -35,7 +35,7 @@ spec fn sold_in(sales: [Sale], minute: Int) -> Int {
   sales.sum(sale => if sale.minute() == minute { sale.cents } else { 0 })
 }
 
-spec fn change_in(corrections: [Correction], minute: Int) -> Int {
+pub spec fn change_in(corrections: [Correction], minute: Int) -> Int {
   corrections.sum(it => if it.sale.minute() == minute { it.after - it.before } else { 0 })
 }
 

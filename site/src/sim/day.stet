@@ -1,7 +1,7 @@
 // One trading day: the stores, their lines and the pipeline. Unlike the pipeline, a day knows of
 // every sale as soon as it's made, so the page can show what's still missing.
 import random { Rng }
-import ../rules/ledger { Outcome }
+import ../rules/ledger { Outcome, change_in }
 import ../rules/pipeline { Pipeline }
 import ../rules/sales { Message, Sale, Seconds, Store }
 import ../rules/watermark { Policy, Source, Watermark }
@@ -45,15 +45,67 @@ pub type Day {
   // The customers have their own generator, so nothing that's done to the lines changes the sales.
   customers: Rng,
 }
+  claim @links.size == Store.all.size
+  // Each sale has its own id, and once it has arrived, it's counted just as it was rung up.
+  claim every id, receipt in @receipts {
+    receipt.sale.id == id
+      and if receipt.fate == :on_the_way {
+        not @pipeline.ledger.counted.has(id)
+      } else {
+        @pipeline.ledger.counted.get(id) == receipt.sale
+      }
+  }
+  // Nothing else is counted or sent.
+  claim every id, _ in @pipeline.ledger.counted { 0 <= id < @receipts.size }
+  claim every link in @links {
+    every sale: Sale {
+      if link.may_deliver(sale) { was_rung_up(@receipts, sale) }
+    }
+  }
+  // So the receipts, from which the page explains a minute, agree with the books.
+  claim every minute: Int {
+    @pipeline.ledger.total(minute)
+      == cents_in(@receipts, minute, :on_time) + cents_in(@receipts, minute, :late)
+  }
+  claim every minute: Int {
+    change_in(@pipeline.ledger.corrections, minute) == cents_in(@receipts, minute, :late)
+  }
+  claim @receipts.size - @pipeline.ledger.counted.size
+    == @receipts.count(it => it.fate == :on_the_way)
+  claim @cents_on_the_way
+    == @receipts.sum(it => if it.fate == :on_the_way { it.sale.cents } else { 0 })
   // The other policies are scored on the very seconds and messages that the pipeline has had.
   claim @what_if.history == @pipeline.history and @what_if.minutes == @minutes
   claim @what_if.counted_cents == @pipeline.ledger.counted.values().sum(sale => sale.cents)
   // Whatever is done to a day, its watermark doesn't move backward, and what was reported stays.
   claim every method { @pipeline.follows(old @pipeline) }
+  // No sale is lost on its way.
+  claim every pub method {
+    if is_none_lost(old @receipts, old @links, []) { is_none_lost(@receipts, @links, []) }
+  }
   // Only the passing of time reaches the pipeline at all.
   claim every pub method except [run, run_to_end] { identical(@pipeline, old @pipeline) }
 
+// Each sale that hasn't been counted is still on its store's line, or among those `arriving` now.
+spec fn is_none_lost(receipts: [Receipt], links: [Link], arriving: [Message]) -> Bool {
+  links.size == Store.all.size and every receipt in receipts {
+    receipt.fate != :on_the_way
+      or links[Int(receipt.sale.store)].carries(receipt.sale)
+      or arriving.has(:sale(receipt.sale))
+  }
+}
+
+spec fn was_rung_up(receipts: [Receipt], sale: Sale) -> Bool {
+  0 <= sale.id < receipts.size and receipts[sale.id].sale == sale
+}
+
+spec fn cents_in(receipts: [Receipt], minute: Int, fate: Fate) -> Int {
+  receipts.sum(it => if it.fate == fate and it.sale.minute() == minute { it.sale.cents } else { 0 })
+}
+
 pub fn Day.new(seed: Int, minutes: Size = trading_minutes) -> Day {
+  claim result.now() == 0 and result.receipts.is_empty()
+
   Day {
     minutes,
     pipeline: Pipeline(),
@@ -79,6 +131,17 @@ pub fn Day.sales_on_the_way(self) -> Int { @receipts.size - @pipeline.ledger.cou
 
 // The day is over once its last minute is final and its last sale is in.
 pub fn Day.is_over(self) -> Bool {
+  claim result
+    == (@pipeline.watermark.time >= 60 * @minutes and @receipts.all(it => it.fate != :on_the_way))
+
+  // Then each minute's total is what the tills took in it.
+  claim if result {
+    every minute: Int {
+      @pipeline.ledger.total(minute)
+        == @receipts.sum(it => if it.sale.minute() == minute { it.sale.cents } else { 0 })
+    }
+  }
+
   @pipeline.ledger.finals.size >= @minutes and @sales_on_the_way() == 0
 }
 
@@ -135,6 +198,7 @@ fn Day.tick(edit self) {
   // Each second moves the watermark as the day's own settings say.
   claim @now() == old @now() + 1 and @policy == old @policy
   claim @pipeline.watermark.time == (old @pipeline.watermark).next_time(@policy)
+  claim if is_none_lost(old @receipts, old @links, []) { is_none_lost(@receipts, @links, []) }
 
   // A store that isn't heard in it is declared idle by the day's own limit.
   claim every store: Store {
@@ -148,13 +212,18 @@ fn Day.tick(edit self) {
   @what_if.tick()
   conditions = Conditions { duplicate_percent: @duplicate_percent, is_jammed: @is_jammed() }
   spec ticked = @pipeline.watermark
+  spec was_none_lost = is_none_lost(@receipts, @links, [])
   for store in Store.all {
     invariant has_only_heard(ticked, @pipeline.watermark)
+    invariant if was_none_lost { is_none_lost(@receipts, @links, []) }
 
     if @is_open() { @trade(store, conditions) } else { @links[Int(store)].connection = :online }
-    for message in @links[Int(store)].tick(@now(), conditions) {
+    arrived = @links[Int(store)].tick(@now(), conditions)
+    for index, message in arrived {
+      invariant if was_none_lost { is_none_lost(@receipts, @links, arrived[index..]) }
       invariant has_only_heard(ticked, @pipeline.watermark)
 
+      prove arrived[index..] == [message] + arrived[index + 1..]
       @deliver(message)
     }
   }
@@ -167,6 +236,9 @@ spec fn has_only_heard(before: Watermark, after: Watermark) -> Bool {
 }
 
 fn Day.trade(edit self, store: Store, conditions: Conditions) {
+  // A sale is stamped with the time when it happened.
+  claim every receipt in @receipts[old @receipts.size..] { receipt.sale.at == @now() }
+
   cents = tills.ring_up(store, @now(), edit @customers) else return
   sale = Sale { id: @receipts.size, store, at: @now(), cents }
   @receipts.push(Receipt { sale, was_held: @link(store).is_blocked() })
@@ -175,6 +247,14 @@ fn Day.trade(edit self, store: Store, conditions: Conditions) {
 }
 
 fn Day.deliver(edit self, message: Message) {
+  proved require if message is :sale(sale) { was_rung_up(@receipts, sale) }
+  claim identical(@links, old @links) and @receipts.size == old @receipts.size
+  claim every id, receipt in @receipts {
+    if receipt.fate == :on_the_way {
+      receipt == (old @receipts)[id] and message != :sale(receipt.sale)
+    }
+  }
+
   received = @pipeline.receive(message)
   @what_if.receive(message, received == Outcome.duplicate)
   outcome = received else return
@@ -184,7 +264,7 @@ fn Day.deliver(edit self, message: Message) {
     @copies_dropped += 1
   } else {
     @receipts[sale.id].fate = if outcome == :late { :late } else { :on_time }
-    @receipts[sale.id].arrived_at = @now()
+    @receipts[sale.id].arrived_at = @pipeline.now()
     @cents_on_the_way -= sale.cents
   }
 }
