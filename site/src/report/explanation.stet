@@ -1,6 +1,6 @@
 // The answer to an analyst who asks why a minute's total changed.
 import ../rules/sales { Store }
-import ../sim/day { Day, Receipt }
+import ../sim/day { Day, Fate, Receipt, cents_in }
 import ./format
 import ./minutes { Minute }
 
@@ -24,8 +24,25 @@ pub fn Reason.text(self) -> Text {
 pub data Explanation { minute: Minute, reasons: List<Reason>, missing_cents: Int }
 
 pub fn explain(day: Day, number: Size) -> Explanation {
+  claim result.minute == minutes.summarize(day.pipeline, number)
+
+  // The reasons account for every cent by which the total has changed since it was called final.
+  claim result.reasons.sum(reason => reason.cents) == result.minute.corrected_cents()
+
+  // What's counted and what's missing add up to what the tills took.
+  claim result.minute.cents + result.missing_cents
+    == day.receipts.sum(it => if it.sale.minute() == number { it.sale.cents } else { 0 })
+
   var reasons = Map<(Store, Cause), Reason>(), missing_cents = 0
-  for receipt in day.receipts_between(60 * number, 60 * number + 60) {
+  receipts = day.receipts_between(60 * number, 60 * number + 60)
+  prove every fate: Fate {
+    cents_with(receipts, fate) == cents_in(day.receipts, number, fate)
+  }
+
+  for index, receipt in receipts {
+    invariant missing_cents == cents_with(receipts[..index], :on_the_way)
+    invariant reasons.values().sum(it => it.cents) == cents_with(receipts[..index], :late)
+
     if receipt.fate == :on_the_way { missing_cents += receipt.sale.cents }
     if receipt.fate != :late { continue }
 
@@ -40,6 +57,10 @@ pub fn explain(day: Day, number: Size) -> Explanation {
     reasons: reasons.values().sorted_by(reason => -reason.cents),
     missing_cents,
   }
+}
+
+spec fn cents_with(receipts: [Receipt], fate: Fate) -> Int {
+  receipts.sum(it => if it.fate == fate { it.sale.cents } else { 0 })
 }
 
 // A message to paste. It leaves out what's still missing, which a real pipeline wouldn't know.

@@ -13,6 +13,8 @@ pub table Status | label: Str {
 pub data Minute { key number: Size, cents: Int, first: Final? }
 
 pub fn summarize(pipeline: Pipeline, number: Size) -> Minute {
+  claim result.number == number and result.cents == pipeline.ledger.total(number)
+  claim if result.first is some(first) { first == pipeline.ledger.finals.get(number) }
   claim (result.status() == :provisional) == (pipeline.watermark.time < 60 * (number + 1))
   claim result.corrected_cents()
     == pipeline.ledger.corrections.sum(it => if it.sale.minute() == number {

@@ -45,7 +45,11 @@ pub fn Ledger.total(self, minute: Int) -> Int { @totals.get(minute) else 0 }
 
 pub fn Ledger.is_final(self, minute: Int) -> Bool { minute < @finals.size }
 
-pub fn Ledger.corrected_cents(self) -> Int { @corrections.sum(it => it.after - it.before) }
+pub fn Ledger.corrected_cents(self) -> Int {
+  claim result == @corrections.sum(it => it.sale.cents)
+
+  @corrections.sum(it => it.after - it.before)
+}
 
 pub fn Ledger.record(edit self, sale: Sale, now: Seconds) -> Outcome {
   // A copy changes nothing, any other sale is counted, and no earlier one is forgotten.

@@ -55,6 +55,10 @@ pub type Day {
         @pipeline.ledger.counted.get(id) == receipt.sale
       }
   }
+  claim every receipt in @receipts { receipt.sale.at <= @pipeline.watermark.now }
+  claim every later in 0..@receipts.size {
+    every earlier in 0..later { @receipts[earlier].sale.at <= @receipts[later].sale.at }
+  }
   // Nothing else is counted or sent.
   claim every id, _ in @pipeline.ledger.counted { 0 <= id < @receipts.size }
   claim every link in @links {
@@ -99,7 +103,7 @@ spec fn was_rung_up(receipts: [Receipt], sale: Sale) -> Bool {
   0 <= sale.id < receipts.size and receipts[sale.id].sale == sale
 }
 
-spec fn cents_in(receipts: [Receipt], minute: Int, fate: Fate) -> Int {
+pub spec fn cents_in(receipts: [Receipt], minute: Int, fate: Fate) -> Int {
   receipts.sum(it => if it.fate == fate and it.sale.minute() == minute { it.sale.cents } else { 0 })
 }
 
@@ -147,8 +151,16 @@ pub fn Day.is_over(self) -> Bool {
 
 // The sales made from the second `from` up to, but not in, the second `to`.
 pub fn Day.receipts_between(self, from: Int, to: Int) -> [Receipt] {
+  claim result == @receipts.filter(it => from <= it.sale.at < to)
+
   first = @receipts.partition_point(receipt => receipt.sale.at < from)
-  @receipts[first..@receipts.partition_point(receipt => receipt.sale.at < to)]
+  end = @receipts.partition_point(receipt => receipt.sale.at < to)
+  found = @receipts[first..end]
+  prove @receipts == @receipts[..first] + found + @receipts[end..]
+  prove @receipts[..first].filter(it => from <= it.sale.at < to) == []
+  prove @receipts[end..].filter(it => from <= it.sale.at < to) == []
+  prove found.filter(it => from <= it.sale.at < to) == found
+  found
 }
 
 // After closing time the stores stay connected, so that the day can end.
