@@ -55,6 +55,28 @@ test "the headline figures are the morning's" {
   ]
 }
 
+// The proofs stop at a Day, and a handler could still put another day in its place.
+test "no switch, setting or incident takes back the watermark or anything that was reported" {
+  tab = open_paused()
+  tab.click("Skip 1 min")
+  reports = css(".clock, .figures dd, #totals td, #corrections td, #inspector li")
+  before = tab.texts(reports)
+  expect before[0] == "09:25:30" and before.size > 100
+
+  for label in [
+    "Retry storm", "Network jam", "Short outage", "Long outage", "Mall connected", "Mall connected",
+    "1 min", "10 min", "60×",
+  ] {
+    tab.click(label)
+    expect tab.texts(reports) == before
+  }
+
+  tab.type("Wait for stragglers", "0")
+  tab.type("Sales sent twice", "100")
+  tab.click(css(".series-0 .choice:last-child"))
+  expect tab.texts(reports) == before
+}
+
 test "the page fits a phone and a tablet" {
   tab = open_paused()
   tab.resize(each(340, 390, 820), 800)
