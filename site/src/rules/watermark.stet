@@ -106,11 +106,4 @@ pub proof fn wait_only_shifts(eager: Watermark, waiting: Watermark, policy: Poli
   require is_shifted(eager, waiting, policy.wait)
   claim waiting.next_time(policy)
     == max(eager.next_time(Policy { ..policy, wait: 0 }) - policy.wait, 0)
-
-  prove every index in 0..Store.all.size {
-    waiting.source(Store.all[index]) == eager.source(Store.all[index])
-      and waiting.sources[index] == eager.sources[index]
-  }
-
-  prove waiting.sources == eager.sources
 }

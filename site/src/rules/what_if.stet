@@ -48,12 +48,7 @@ fn Score.finalize_next(edit self, now: Seconds) {
 fn Score.finalize_until(edit self, due: Int, now: Seconds) {
   claim @is_caught_up(old self, due, now)
 
-  while @final_minutes < due {
-    invariant @total_delay
-      == old @total_delay + added_delay(old @final_minutes, @final_minutes, now)
-
-    @finalize_next(now)
-  }
+  while @final_minutes < due { @finalize_next(now) }
 }
 
 pub fn Score.mean_delay(self) -> F64 {

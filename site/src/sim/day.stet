@@ -47,20 +47,12 @@ pub type Day {
 }
   claim @links.size == Store.all.size
   // Each sale has its own id, and once it has arrived, it's counted just as it was rung up.
+  claim every id, receipt in @receipts { receipt.sale.id == id }
   claim every id, receipt in @receipts {
-    receipt.sale.id == id
-      and if receipt.fate == :on_the_way {
-        not @pipeline.ledger.counted.has(id)
-      } else {
-        @pipeline.ledger.counted.get(id) == receipt.sale
-      }
+    @pipeline.ledger.counted.has(id) == (receipt.fate != :on_the_way)
   }
-  claim every receipt in @receipts { receipt.sale.at <= @pipeline.watermark.now }
-  claim every later in 0..@receipts.size {
-    every earlier in 0..later { @receipts[earlier].sale.at <= @receipts[later].sale.at }
-  }
-  // Nothing else is counted or sent.
-  claim every id, _ in @pipeline.ledger.counted { 0 <= id < @receipts.size }
+  claim every _, sale in @pipeline.ledger.counted { was_rung_up(@receipts, sale) }
+  // The lines have no sales but those.
   claim every link in @links {
     every sale: Sale {
       if link.may_deliver(sale) { was_rung_up(@receipts, sale) }
@@ -78,6 +70,11 @@ pub type Day {
     == @receipts.count(it => it.fate == :on_the_way)
   claim @cents_on_the_way
     == @receipts.sum(it => if it.fate == :on_the_way { it.sale.cents } else { 0 })
+  // The receipts are in order of time, so that they can be searched.
+  claim every receipt in @receipts { receipt.sale.at <= @pipeline.watermark.now }
+  claim every later in 0..@receipts.size {
+    every earlier in 0..later { @receipts[earlier].sale.at <= @receipts[later].sale.at }
+  }
   // The other policies are scored on the very seconds and messages that the pipeline has had.
   claim @what_if.history == @pipeline.history and @what_if.minutes == @minutes
   claim @what_if.counted_cents == @pipeline.ledger.counted.values().sum(sale => sale.cents)
@@ -156,7 +153,6 @@ pub fn Day.receipts_between(self, from: Int, to: Int) -> [Receipt] {
   first = @receipts.partition_point(receipt => receipt.sale.at < from)
   end = @receipts.partition_point(receipt => receipt.sale.at < to)
   found = @receipts[first..end]
-  prove @receipts == @receipts[..first] + found + @receipts[end..]
   prove @receipts[..first].filter(it => from <= it.sale.at < to) == []
   prove @receipts[end..].filter(it => from <= it.sale.at < to) == []
   prove found.filter(it => from <= it.sale.at < to) == found
@@ -182,8 +178,6 @@ pub fn Day.run(edit self, seconds: Int) {
   claim silent_stores_held(old @pipeline.watermark, @pipeline.watermark, @policy)
 
   for _ in 0..seconds {
-    invariant silent_stores_held(old @pipeline.watermark, @pipeline.watermark, @policy)
-
     if @is_over() { return }
     @tick()
   }
@@ -224,26 +218,35 @@ fn Day.tick(edit self) {
   @what_if.tick()
   conditions = Conditions { duplicate_percent: @duplicate_percent, is_jammed: @is_jammed() }
   spec ticked = @pipeline.watermark
-  spec was_none_lost = is_none_lost(@receipts, @links, [])
   for store in Store.all {
     invariant has_only_heard(ticked, @pipeline.watermark)
-    invariant if was_none_lost { is_none_lost(@receipts, @links, []) }
 
     if @is_open() { @trade(store, conditions) } else { @links[Int(store)].connection = :online }
-    arrived = @links[Int(store)].tick(@now(), conditions)
-    for index, message in arrived {
-      invariant if was_none_lost { is_none_lost(@receipts, @links, arrived[index..]) }
-      invariant has_only_heard(ticked, @pipeline.watermark)
-
-      prove arrived[index..] == [message] + arrived[index + 1..]
-      @deliver(message)
-    }
+    @run_line(store, conditions)
   }
 }
 
 spec fn has_only_heard(before: Watermark, after: Watermark) -> Bool {
-  after.now == before.now and every store: Store {
+  after.now == before.now and after.time == before.time and every store: Store {
     after.source(store) == before.source(store) or after.source(store).heard_at == after.now
+  }
+}
+
+// Runs a store's line for this second, and delivers what arrives.
+fn Day.run_line(edit self, store: Store, conditions: Conditions) {
+  claim has_only_heard(old @pipeline.watermark, @pipeline.watermark) and @policy == old @policy
+  claim if is_none_lost(old @receipts, old @links, []) { is_none_lost(@receipts, @links, []) }
+
+  arrived = @links[Int(store)].tick(@now(), conditions)
+  for index, message in arrived {
+    invariant if is_none_lost(old @receipts, old @links, []) {
+      is_none_lost(@receipts, @links, arrived[index..])
+    }
+
+    invariant has_only_heard(old @pipeline.watermark, @pipeline.watermark)
+
+    prove arrived[index..] == [message] + arrived[index + 1..]
+    @deliver(message)
   }
 }
 

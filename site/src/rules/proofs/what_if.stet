@@ -50,8 +50,6 @@ proof fn tick_keeps_family_right(before: Family, after: Family, history: [Event]
   }
 }
 
-// The real pipeline's watermark stays one wait behind the shared one, so the same minutes come due
-// in both, and both date them by the same clock.
 proof fn tick_keeps_trial_right(
   before: Trial,
   after: Trial,
@@ -71,9 +69,12 @@ proof fn tick_keeps_trial_right(
 
   if replay(history + [:second], before.policy) is some(next)
       and replay(history, before.policy) is some(real) {
-    prove is_second_after(real.watermark, next.watermark, before.policy)
     wait_only_shifts(was, real.watermark, before.policy)
+
+    // The real pipeline's watermark stays one wait behind the shared one.
     prove is_shifted(watermark, next.watermark, before.policy.wait)
+
+    // So the same minutes come due in both, and both date them by the same clock.
     prove after.score.final_minutes == min(next.ledger.finals.size, minutes)
     delay_grows(real.ledger.finals, next.ledger.finals, after.score.final_minutes, watermark.now)
   }
