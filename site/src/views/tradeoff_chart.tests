@@ -1,5 +1,5 @@
 import test_tabs { css }
-import ../page_helpers { open_paused, style_percent, text_of }
+import ../page_helpers { open_paused, skip_minutes, style_percent, text_of }
 
 with test_tabs
 
@@ -29,4 +29,18 @@ test "clicking a dot takes its settings, and doesn't rewrite what happened" {
   expect tab.attribute("10 min", "aria-pressed") == "true"
   expect text_of(tab, ".readout li:first-child").ends_with("4.23% corrected")
   expect text_of(tab, ".readout li:last-child").ends_with("0.00% corrected")
+}
+
+// By then a 3-minute limit has reported 33 minutes, and a 10-minute one still only 23.
+test "a setting that's still waiting for an offline store is drawn as the slower one" {
+  tab = open_paused()
+  tab.click("Mall connected")
+  skip_minutes(tab, 3)
+  tab.click("Airport connected")
+  skip_minutes(tab, 7)
+  places = [1, 2].filter_map(series => {
+    style_percent(tab, ".series-{series} .choice:nth-of-type(5)", "left").to_float()
+  })
+
+  expect places[0] < places[1]
 }
