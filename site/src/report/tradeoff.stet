@@ -37,14 +37,10 @@ pub data Curve { key idle_after: Int, choices: List<Choice> }
 pub data Chart { curves: List<Curve>, actual: Point, delay: Axis, error: Axis }
 
 pub fn Chart.of(day: Day) -> Chart {
-  counted = day.what_if.counted_cents
-  actual = point_for(Score.of(day.pipeline.ledger, day.minutes), counted)
+  actual = point_for(Score.of(day.pipeline.ledger, day.minutes), day)
   curves = day.what_if.families.map(family => Curve {
     idle_after: family.idle_after,
-    choices: family.trials.map(it => Choice {
-      policy: it.policy,
-      point: point_for(it.score, counted),
-    }),
+    choices: family.trials.map(it => Choice { policy: it.policy, point: point_for(it.score, day) }),
   })
 
   var corner = copy actual
@@ -61,8 +57,11 @@ pub fn Chart.of(day: Day) -> Chart {
   }
 }
 
-fn point_for(score: Score, counted_cents: Int) -> Point {
-  Point { delay: score.mean_delay(), error: score.error_percent(counted_cents) }
+fn point_for(score: Score, day: Day) -> Point {
+  Point {
+    delay: score.mean_delay_at(day.now(), day.minutes),
+    error: score.error_percent(day.what_if.counted_cents),
+  }
 }
 
 // These give a point's place in percent, from the top left corner.

@@ -51,7 +51,19 @@ fn Score.finalize_until(edit self, due: Int, now: Seconds) {
   while @final_minutes < due { @finalize_next(now) }
 }
 
-pub fn Score.mean_delay(self) -> F64 {
+// A setting mustn't look fast for holding minutes back. So one that's still provisional counts as
+// if it went final now, once it has waited long enough to raise the mean.
+pub fn Score.mean_delay_at(self, now: Seconds, minutes: Size) -> F64 {
+  var score = copy self, mean = @mean_delay()
+  for _ in @final_minutes..min(now / 60, minutes) {
+    score.finalize_next(now)
+    mean = max(mean, score.mean_delay())
+  }
+
+  mean
+}
+
+fn Score.mean_delay(self) -> F64 {
   if @final_minutes == 0 { 0.0 } else { F64(@total_delay) / F64(@final_minutes) }
 }
 

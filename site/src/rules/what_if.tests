@@ -16,4 +16,11 @@ test "a minute after closing time isn't scored" {
   expect Score.of(ledger, 2) == Score { final_minutes: 2, total_delay: 140 + 80 }
 }
 
+test "a provisional minute counts once it has waited longer than the mean" {
+  score = Score { final_minutes: 2, total_delay: 100 }
+  expect score.mean_delay_at(229, 5) == 50.0
+  expect score.mean_delay_at(260, 5) == (100.0 + 80.0) / 3.0
+  expect score.mean_delay_at(900, 4) == (100.0 + 720.0 + 660.0) / 4.0
+}
+
 expect Score {}.mean_delay() == 0.0 and Score {}.error_percent(0) == 0.0
