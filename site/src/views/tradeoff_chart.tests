@@ -1,4 +1,4 @@
-import test_tabs { css }
+import test_tabs { BoundingBox, BrowserTab, css }
 import ../page_helpers { open_paused, skip_minutes, style_percent, text_of }
 
 with test_tabs
@@ -43,4 +43,20 @@ test "a setting that's still waiting for an offline store is drawn as the slower
   })
 
   expect places[0] < places[1]
+}
+
+// Clicks whatever is on top at the middle of a dot.
+fn click_middle(tab: BrowserTab, dot: BoundingBox) {
+  panel = tab.bounding_box(css("#tradeoff"))
+  (x, y) = (dot.x + dot.width / 2.0, dot.y + dot.height / 2.0)
+  tab.point_at(css("#tradeoff"), x - panel.x, y - panel.y)
+  tab.pointer_down()
+  tab.pointer_up()
+}
+
+test "on a phone, clicking the dot for 80 seconds doesn't take its neighbor's wait" {
+  tab = open_paused()
+  tab.resize(390, 2400)
+  click_middle(tab, tab.bounding_box(css(".series-1 .choice:nth-of-type(9)")))
+  expect tab.value("Wait for stragglers") == "80"
 }
