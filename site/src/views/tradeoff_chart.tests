@@ -60,3 +60,18 @@ test "on a phone, clicking the dot for 80 seconds doesn't take its neighbor's wa
   click_middle(tab, tab.bounding_box(css(".series-1 .choice:nth-of-type(9)")))
   expect tab.value("Wait for stragglers") == "80"
 }
+
+test "a click on any dot takes the settings of a dot that's drawn under the pointer" {
+  set_time_limit(120s)
+  tab = open_paused()
+  tab.resize(each(390, 1280), 2400)
+  dots = tab.bounding_boxes(css(".choice"))
+  expect dots.size == 39
+  for dot in dots {
+    click_middle(tab, dot)
+    taken = tab.bounding_box(css(".choice[aria-pressed=true]"))
+
+    // A dot's radius is 4 pixels, and the pointer's place is rounded to a whole one.
+    expect (taken.x - dot.x).hypot(taken.y - dot.y) <= 5.5
+  }
+}
