@@ -19,19 +19,21 @@ svg { position: absolute; inset: 0; width: 100%; height: 100%; overflow: visible
 polyline { fill: none; stroke: var(--tone); stroke-width: 1.5; opacity: 0.55; vector-effect: non-scaling-stroke; }
 .is-chosen polyline { stroke-width: 2.5; opacity: 1; }
 
-/* The button is larger than its dot, so that it's easy to hit. */
+/* The button is larger than its dot, so that it's easy to hit. It has no translate or z-index of its
+   own, so that every dot can lie above every button. */
 .choice {
   position: absolute;
   width: 22px;
   height: 22px;
   min-height: 0;
+  margin: -11px;
   padding: 0;
   border-radius: 50%;
-  background: radial-gradient(circle, var(--tone) 3.5px, transparent 4.25px);
-  translate: -50% -50%;
+  background: none;
 }
 
-.is-chosen .choice, .plot .actual { z-index: 1; }
+.choice::after { content: ""; position: absolute; z-index: 1; inset: 7px; border-radius: 50%; background: var(--tone); }
+.is-chosen .choice::after, .plot .actual { z-index: 2; }
 .choice:hover { box-shadow: inset 0 0 0 2px var(--tone); }
 .choice[aria-pressed="true"], .ring { box-shadow: inset 0 0 0 2px var(--foreground); }
 .actual { width: 9px; height: 9px; background: var(--foreground); rotate: 45deg; }
