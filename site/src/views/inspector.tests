@@ -60,3 +60,10 @@ test "the drawing changes color where the minute was called final" {
   expect tab.attribute(css(".growth .reported"), "x")?.starts_with("55.1") == true
   expect tab.attribute(css(".growth .reported"), "y")?.starts_with("25.99") == true
 }
+
+test "the keyboard can find out a single sale's time, price and fate" {
+  tab = open_paused()
+  tab.press_in("Earlier minute", "enter")
+  tab.press_in(css("#inspector summary"), "enter")
+  expect tab.is_visible("Airport: $21.15 at 09:16:58, counted as a correction")
+}
