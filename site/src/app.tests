@@ -1,5 +1,6 @@
 import test_tabs { BrowserTab, css, open_blank_tab, open_tab, role, wait }
-import ./page_helpers { open_paused }
+import ./page_helpers { open_paused, text_of }
+import ./rules/sales { Store }
 
 with test_tabs
 
@@ -75,6 +76,45 @@ test "no switch, setting or incident takes back the watermark or anything that w
   tab.type("Sales sent twice", "100")
   tab.click(css(".series-0 .choice:last-child"))
   expect tab.texts(reports) == before
+}
+
+fn tip_of(tab: BrowserTab, selector: Str) -> Text {
+  tab.attribute(css(selector), "data-tip") else panic("it has no tooltip")
+}
+
+test "whatever a tooltip says, the keyboard can find out too" {
+  set_time_limit(120s)
+  tab = open_paused()
+
+  // Tab stops at every tooltip but those of the lanes' dots and the chart's.
+  expect tab.count(css("[data-tip]:not(button), [data-tip][tabindex='-1']"))
+    == tab.count(css(".lane .dot, .choice"))
+
+  for section in 0..tab.count(css("summary")) {
+    tab.press_in(css("details:nth-of-type({section + 1}) summary"), "enter")
+  }
+
+  var seen = List<Text>()
+  for bar in 1..=tab.count(css(".minute")) {
+    tab.press_in(css(".minute:nth-child({bar})"), "enter")
+    seen.append(tab.texts(css("#inspector li")))
+  }
+
+  for store in Store.all {
+    dots = ".lane-{store.name} .dot"
+    for dot in 1..=tab.count(css(dots)) {
+      expect seen.has("{store.label}: {tip_of(tab, "{dots}:nth-last-child({dot})")}")
+    }
+  }
+
+  for limit in ["1 min", "3 min", "10 min"] {
+    tab.press_in(limit, "enter")
+    for seconds in 0..=120 by 10 {
+      tab.type("Wait for stragglers", "{seconds}")
+      expect text_of(tab, ".readout li:last-child").cut(':').1
+        == tip_of(tab, ".choice[aria-pressed=true]").cut(':').1
+    }
+  }
 }
 
 test "the page fits a phone and a tablet" {
