@@ -8,6 +8,7 @@ import ../report/minutes { Minute }
 import ../session
 import ../sim/day { Day }
 import ./growth_chart { GrowthChart }
+import ./sales_list { SalesList }
 
 action copy_reply(reply: Text) {
   skip if running
@@ -58,6 +59,7 @@ pub view Inspector(day: Day, number: Size) {
         "Another {format.dollars(@answer.missing_cents)} is still on its way, though the pipeline can't know that."
       </p>
     }
+    <SalesList day={day} minute={number}/>
     <footer>
       <small>"Pick any bar, or a minute in the tables."</small>
       <button on.click={copy_reply(@answer.reply())}>

@@ -1,5 +1,5 @@
 // A store's row of the timeline: a dot for each sale, and its line to the pipeline.
-import ../report/format
+import ../report/explanation { describe_sale }
 import ../rules/sales { Sale, Store }
 import ../session
 import ../sim/day { Day, Receipt }
@@ -35,21 +35,8 @@ view Dot(receipt: Receipt, span: Int) {
     style.left="{percent_of(receipt.sale.at, span)}%"
     // The height means nothing. It keeps sales that are close in time from hiding each other.
     style.top="{22 + receipt.sale.cents % 57}%"
-    data-tip={describe(receipt)}
+    data-tip={describe_sale(receipt)}
   ></i>
-}
-
-fn describe(receipt: Receipt) -> Text {
-  fate = match receipt.fate {
-    :on_the_way => "not yet arrived"
-    :on_time => "counted in time"
-    :late => "counted as a correction"
-  }
-
-  text = "{format.dollars(receipt.sale.cents)} at {format.clock(receipt.sale.at)}, {fate}"
-  if receipt.copies_dropped == 0 { return text }
-
-  "{text}, {receipt.copies_dropped.with_noun("duplicate", "duplicates")} dropped"
 }
 
 // Messages travel from the store on the right to the pipeline on the left.
