@@ -25,3 +25,23 @@ test "a long outage outlasts the idle limit" {
   seed = each(0..10)
   for idle_after in idle_limits { expect play(:long_outage, seed, idle_after).1 }
 }
+
+// Airport sells nothing in the first outage, so it hasn't been heard again when the second starts.
+test "a short outage straight after another makes none of the held sales late" {
+  var day = Day(54, minutes: 10)
+  day.policy = Policy { wait: 0, idle_after: 60 }
+  day.run(124)
+  start(edit day, :short_outage)
+  while not day.link(:airport).is_online() { day.run(1) }
+  start(edit day, :short_outage)
+  day.run_to_end()
+  expect day.receipts.count(receipt => receipt.was_held and receipt.fate == :late) == 0
+}
+
+test "an outage isn't offered when closing time would cut it short" {
+  var day = Day(1, minutes: 10)
+  day.run(4 * 60)
+  expect can_start(day, :long_outage)
+  day.run(1)
+  expect not can_start(day, :long_outage) and can_start(day, :short_outage)
+}
