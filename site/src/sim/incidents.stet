@@ -1,6 +1,7 @@
 // Trouble that can be caused with one click, and that ends by itself.
 import ../rules/sales { Store }
 import ./day { Day }
+import ./link { heartbeat_every, shortest_trip }
 
 const jam_seconds = 120
 
@@ -32,6 +33,17 @@ pub fn can_start(day: Day, incident: Incident) -> Bool {
 pub fn start(edit day: Day, incident: Incident) {
   // An incident only troubles the lines, so it can't move the watermark or change a report.
   claim identical(day.pipeline, old day.pipeline) and day.policy == old day.policy
+
+  // A short outage leaves its store time to get a heartbeat through before it would be idle.
+  claim every store: Store {
+    source = day.pipeline.watermark.source(store)
+    if incident == :short_outage
+        and day.link(store).connection != (old day).link(store).connection {
+      day.link(store).connection is :offline_until(end)
+        and not source.is_idle
+        and end + heartbeat_every + shortest_trip <= source.heard_at + day.policy.idle_after
+    }
+  }
 
   if not can_start(day, incident) { return }
 

@@ -45,3 +45,43 @@ test "an outage isn't offered when closing time would cut it short" {
   day.run(1)
   expect not can_start(day, :long_outage) and can_start(day, :short_outage)
 }
+
+type Start = Int where 1 <= it <= 15 * 60
+type Pause = Int where 0 <= it <= 12
+
+test "whenever an outage can be started, even just after another, it does what it says" (
+  seed: u8,
+  first_at: Start,
+  first_length: u8,
+  pause: Pause,
+  is_long: Bool,
+) {
+  set_time_limit(120s)
+  var day = Day(seed, minutes: 15)
+  day.policy = Policy { wait: 0, idle_after: idle_limits[seed % 3] }
+  day.run(first_at)
+  day.set_connection(:airport, :offline)
+  day.run(first_length)
+  day.set_connection(:airport, :online)
+  day.run(pause)
+
+  incident: Incident = if is_long { :long_outage } else { :short_outage }
+  was_offered = can_start(day, incident)
+  start(edit day, incident)
+  victims = Store.all.filter(store => not day.link(store).is_online())
+  expect victims.size == (if was_offered { 1 } else { 0 })
+  victim = victims.first() else return
+
+  :offline_until(back_at) = day.link(victim).connection else panic("it ends by itself")
+  earlier_sales = day.receipts.size
+  var saw_idle = false
+  while not day.is_over() {
+    day.run(1)
+    expect day.link(victim).is_online() == (day.now() >= back_at)
+    if day.pipeline.watermark.source(victim).is_idle { saw_idle = true }
+  }
+
+  expect saw_idle == is_long
+  held = day.receipts[earlier_sales..].filter(it => it.sale.store == victim and it.was_held)
+  expect is_long or held.all(it => it.fate == :on_time)
+}
