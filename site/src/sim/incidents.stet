@@ -10,21 +10,44 @@ const long_outage_overrun = 180
 
 pub table Incident | label: Str     | explanation: Str {
   short_outage     | "Short outage" | "A store drops out, and is back before it's declared idle. Totals are delayed, but include its sales."
-  long_outage      | "Long outage"  | "A store drops out until after it's declared idle. Totals go final without it, and are then corrected."
+  long_outage      | "Long outage"  | "A store drops out until after it's declared idle. If another store is still heard, totals go final without it, and are then corrected."
   retry_storm      | "Retry storm"  | "Every connected store sends its last two minutes of sales again. None of them counts twice."
   network_jam      | "Network jam"  | "For two minutes, most sales straggle. Those that outlast the wait become corrections."
 }
 
-// The store that the next outage hits, which is one that isn't in trouble already.
+// The store that the next outage hits, which is one that isn't in trouble already. A store that
+// has just reconnected is still in trouble until it's heard.
 fn next_victim(day: Day) -> Store? {
-  Store.all.first_where(store => not day.link(store).is_blocked())
+  Store.all.first_where(store => {
+    source = day.pipeline.watermark.source(store)
+    not day.link(store).is_blocked()
+      and not source.is_idle
+      and day.now() - source.heard_at <= heartbeat_every
+  })
+}
+
+data Outage { store: Store, end: Int }
+
+// It's none if no store is left to hit, or if closing time would cut the outage short.
+fn plan_outage(day: Day, incident: Incident) -> Outage? {
+  store = try next_victim(day)
+  limit = day.policy.idle_after
+  idle_at = day.pipeline.watermark.source(store).heard_at + limit
+  end = if incident == :short_outage {
+    min(day.now() + limit * 2 / 3, idle_at - heartbeat_every - shortest_trip)
+  } else {
+    day.now() + limit + long_outage_overrun
+  }
+
+  if end > 60 * day.minutes { return none }
+  Outage { store, end }
 }
 
 pub fn can_start(day: Day, incident: Incident) -> Bool {
   if not day.is_open() { return false }
 
   match incident {
-    :short_outage | :long_outage => next_victim(day) is not none
+    :short_outage | :long_outage => plan_outage(day, incident) is not none
     :retry_storm => not day.is_resending() and Store.all.any(store => day.link(store).is_online())
     :network_jam => not day.is_jammed()
   }
@@ -48,14 +71,11 @@ pub fn start(edit day: Day, incident: Incident) {
   if not can_start(day, incident) { return }
 
   match incident {
-    :short_outage => cut_off(edit day, day.policy.idle_after * 2 / 3)
-    :long_outage => cut_off(edit day, day.policy.idle_after + long_outage_overrun)
+    :short_outage | :long_outage => {
+      outage = plan_outage(day, incident) else panic("an outage that can start has a plan")
+      day.set_connection(outage.store, :offline_until(outage.end))
+    }
     :retry_storm => day.resend_recent()
     :network_jam => day.jam(jam_seconds)
   }
-}
-
-fn cut_off(edit day: Day, seconds: Int) {
-  store = next_victim(day) else return
-  day.set_connection(store, :offline_until(day.now() + seconds))
 }
