@@ -1,4 +1,4 @@
-import test_tabs { role }
+import test_tabs { open_tab, role }
 import ./page_helpers { open_paused }
 
 with test_tabs
@@ -30,4 +30,21 @@ test "the guide opens by its button or its key" {
   expect tab.is_visible("Why the numbers change")
   tab.press("escape")
   expect not tab.is_visible("Why the numbers change")
+}
+
+test "a store's key that's held down switches it off, and leaves it off" {
+  tab = open_paused()
+  tab.key_down("5")
+  tab.key_repeat("5")
+  tab.key_up("5")
+  expect not tab.is_checked("Summit connected")
+}
+
+test "the key for a disabled Play button doesn't pause the next day" {
+  set_time_limit(120s)
+  tab = open_tab("/")
+  tab.click("End the day")
+  tab.press("p")
+  tab.click("New day")
+  expect tab.is_visible("Pause")
 }
