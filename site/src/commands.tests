@@ -1,4 +1,4 @@
-import test_tabs { open_tab, role }
+import test_tabs { css, open_tab, role }
 import ./page_helpers { open_paused }
 
 with test_tabs
@@ -47,4 +47,36 @@ test "the key for a disabled Play button doesn't pause the next day" {
   tab.press("p")
   tab.click("New day")
   expect tab.is_visible("Pause")
+}
+
+fn control_for(shortcut: Shortcut) -> Text {
+  match shortcut {
+    :pause => css(".play")
+    :skip => "Skip 1 min"
+    :help => "How it works"
+    :switch(store) => "{store.label} connected"
+  }
+}
+
+test "each key, even if it's held, does what one click does, but skipping repeats" {
+  command = all()[each(0..all().size)]
+  (pressed, clicked) = (open_paused(), open_paused())
+  pressed.key_down(command.keys)
+  pressed.key_repeat(command.keys)
+  pressed.key_up(command.keys)
+  clicked.click(control_for(command.id))
+  if command.id == :skip { clicked.click(control_for(command.id)) }
+  expect pressed.screen() == clicked.screen()
+}
+
+test "no key does anything while its control is disabled, on that day or the next" {
+  set_time_limit(120s)
+  (pressed, untouched) = (open_paused(), open_paused())
+  for tab in [pressed, untouched] { tab.click("End the day") }
+  disabled = all().filter(command => pressed.is_disabled(control_for(command.id)))
+  expect disabled.size == 7
+  for command in disabled { pressed.press(command.keys) }
+  expect pressed.screen() == untouched.screen()
+  for tab in [pressed, untouched] { tab.click("New day") }
+  expect pressed.screen() == untouched.screen()
 }
