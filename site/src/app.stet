@@ -18,7 +18,7 @@ view Page() {
   var keys = shortcuts.Listener()
 
   <main
-    on.keydown={if @keys.press(event, commands.all()) is some(shortcut) { commands.run(shortcut) }}
+    on.keydown={if @keys.press(event, commands.all()) is some(shortcut) { commands.run(shortcut, event.repeat) }}
   >
     <TopBar/>
     <Figures day={session.day}/>

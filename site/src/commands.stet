@@ -22,7 +22,10 @@ pub fn all() -> List<Command<Shortcut>> {
   commands
 }
 
-pub fn run(shortcut: Shortcut) {
+// A held key goes on skipping, but doesn't flip a switch back and forth.
+pub fn run(shortcut: Shortcut, is_repeat: Bool) {
+  if is_repeat and shortcut != :skip { return }
+
   match shortcut {
     :pause => session.toggle_pause()
     :skip => session.skip(60)

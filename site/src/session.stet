@@ -42,7 +42,9 @@ task play {
   }
 }
 
-pub fn toggle_pause() { @is_paused = not @is_paused }
+pub fn toggle_pause() {
+  if not @day.is_over() { @is_paused = not @is_paused }
+}
 
 pub fn set_speed(chosen: Speed) { @speed = chosen }
 
