@@ -35,3 +35,10 @@ test "the oldest corrections are on the last page, and a search from there still
   tab.type("Minute, store or cause", "downtown")
   expect text_of(tab, "#corrections .gain") == "+$9.10 | +$23.56"
 }
+
+test "a new day's table starts at its newest corrections" {
+  tab = open_paused()
+  tab.click(css("#corrections nav button", text: "3"))
+  tab.click("New day")
+  expect text_of(tab, "#corrections nav [aria-current]") == "1"
+}
