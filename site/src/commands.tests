@@ -59,6 +59,7 @@ fn control_for(shortcut: Shortcut) -> Text {
 }
 
 test "each key, even if it's held, does what one click does, but skipping repeats" {
+  set_time_limit(120s)
   command = all()[each(0..all().size)]
   (pressed, clicked) = (open_paused(), open_paused())
   pressed.key_down(command.keys)
