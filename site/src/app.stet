@@ -18,7 +18,11 @@ view Page() {
   var keys = shortcuts.Listener()
 
   <main
-    on.keydown={if @keys.press(event, commands.all()) is some(shortcut) { commands.run(shortcut, event.repeat) }}
+    on.keydown={
+      if @keys.press(event, commands.all()) is some(shortcut) {
+        commands.run(shortcut, event.repeat)
+      }
+    }
   >
     <TopBar/>
     <Figures day={session.day}/>

@@ -45,6 +45,34 @@ test "the day ends with nothing missing, and a new one can be started" {
   expect clock(tab) == "09:24:30" and tab.is_enabled("Play")
 }
 
+test "a new day looks the same whatever was done to the one before" {
+  set_time_limit(120s)
+  (used, untouched) = (open_paused(), open_paused())
+  for label in [
+    "Mall connected", "Long outage", "Network jam", "1 min", "Skip 1 min", "Retry storm",
+    "Later minute",
+  ] {
+    used.click(label)
+  }
+
+  for field in [
+    "Wait for stragglers",
+    "Sales sent twice",
+    "Minute, store or cause",
+    "Minute or state",
+  ] {
+    used.type(field, "0")
+  }
+
+  for table in ["#corrections", "#totals"] {
+    used.click(css("{table} th button", text: "Minute"))
+    used.click(css("{table} nav button", text: "2"))
+  }
+
+  for tab in [used, untouched] { tab.click("New day") }
+  expect used.screen() == untouched.screen()
+}
+
 test "the headline figures are the morning's" {
   tab = open_paused()
   expect tab.texts(css(".figures dd")) == [
