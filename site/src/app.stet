@@ -35,9 +35,10 @@ view Page() {
       <TradeoffChart day={session.day}/>
       <Inspector day={session.day} number={session.inspected}/>
     </div>
+    // The keys make each table's search, order and page start over with the day.
     <div class="pair">
-      <CorrectionsTable day={session.day}/>
-      <MinutesTable day={session.day}/>
+      <CorrectionsTable key={session.seed} day={session.day}/>
+      <MinutesTable key={session.seed} day={session.day}/>
     </div>
     if session.shows_guide { <Guide on.close={session.show_guide(false)}/> }
     <ToastList/>

@@ -13,7 +13,7 @@ pub table Speed | factor: Int {
   fast          | 60
 }
 
-var seed = opening.first_seed
+pub var seed = opening.first_seed
 pub var day = opening.morning(@seed)
 pub var inspected = minutes.most_corrected(@day)
 pub var shows_guide = false
