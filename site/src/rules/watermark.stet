@@ -17,7 +17,7 @@ pub type Watermark {
   claim @sources.size == Store.all.size
   // It never vouches for the future, even if a store's clock is fast.
   claim @time <= @now
-  claim every source in @sources { source.latest <= @now }
+  claim every source in @sources { source.latest <= @now and source.heard_at <= @now }
 
 // Every store holds the watermark from the start, even one that has never been heard.
 pub fn Watermark.new() -> Watermark {

@@ -46,6 +46,7 @@ pub type Day {
   customers: Rng,
 }
   claim @links.size == Store.all.size
+  claim every store: Store { @links[Int(store)].store == store }
   // Each sale has its own id, and once it has arrived, it's counted just as it was rung up.
   claim every id, receipt in @receipts { receipt.sale.id == id }
   claim every id, receipt in @receipts {
@@ -176,6 +177,7 @@ pub fn Day.run(edit self, seconds: Int) {
   claim @is_over() or @now() == old @now() + max(seconds, 0)
   claim @policy == old @policy
   claim silent_stores_held(old @pipeline.watermark, @pipeline.watermark, @policy)
+  claim @kept_offline_stores_silent(old self)
 
   for _ in 0..seconds {
     if @is_over() { return }
@@ -196,6 +198,19 @@ spec fn silent_stores_held(before: Watermark, after: Watermark, policy: Policy) 
   }
 }
 
+// Before closing time, a store that's offline stays so, and isn't heard once its line has emptied.
+spec fn Day.kept_offline_stores_silent(self, earlier: Day) -> Bool {
+  every store: Store {
+    (was, link) = (earlier.links[Int(store)], @links[Int(store)])
+    if was.is_dead_at(@pipeline.watermark.now) and @pipeline.watermark.now < 60 * @minutes {
+      link.connection == was.connection
+        and link.packets.is_empty()
+        and @pipeline.watermark.source(store).heard_at
+          == earlier.pipeline.watermark.source(store).heard_at
+    }
+  }
+}
+
 pub fn Day.run_to_end(edit self) {
   while not @is_over() { @tick() }
 }
@@ -204,6 +219,7 @@ fn Day.tick(edit self) {
   // Each second moves the watermark as the day's own settings say.
   claim @now() == old @now() + 1 and @policy == old @policy
   claim @pipeline.watermark.time == (old @pipeline.watermark).next_time(@policy)
+  claim @kept_offline_stores_silent(old self)
   claim if is_none_lost(old @receipts, old @links, []) { is_none_lost(@receipts, @links, []) }
 
   // A store that isn't heard in it is declared idle by the day's own limit.
@@ -220,10 +236,19 @@ fn Day.tick(edit self) {
   spec ticked = @pipeline.watermark
   for store in Store.all {
     invariant has_only_heard(ticked, @pipeline.watermark)
+    invariant @kept_offline_stores_silent(old self)
 
-    if @is_open() { @trade(store, conditions) } else { @links[Int(store)].connection = :online }
-    @run_line(store, conditions)
+    @run_store(store, conditions)
   }
+}
+
+fn Day.run_store(edit self, store: Store, conditions: Conditions) {
+  claim has_only_heard(old @pipeline.watermark, @pipeline.watermark) and @policy == old @policy
+  claim @kept_offline_stores_silent(old self)
+  claim if is_none_lost(old @receipts, old @links, []) { is_none_lost(@receipts, @links, []) }
+
+  if @is_open() { @trade(store, conditions) } else { @links[Int(store)].connection = :online }
+  @run_line(store, conditions)
 }
 
 spec fn has_only_heard(before: Watermark, after: Watermark) -> Bool {
@@ -235,6 +260,7 @@ spec fn has_only_heard(before: Watermark, after: Watermark) -> Bool {
 // Runs a store's line for this second, and delivers what arrives.
 fn Day.run_line(edit self, store: Store, conditions: Conditions) {
   claim has_only_heard(old @pipeline.watermark, @pipeline.watermark) and @policy == old @policy
+  claim @kept_offline_stores_silent(old self)
   claim if is_none_lost(old @receipts, old @links, []) { is_none_lost(@receipts, @links, []) }
 
   arrived = @links[Int(store)].tick(@now(), conditions)

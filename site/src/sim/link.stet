@@ -28,6 +28,10 @@ pub type Link {
   next_packet_id: Int = 0,
   rng: Rng,
 }
+  // A line speaks only for its own store.
+  claim every packet in @packets { packet.message.sender() == @store }
+  claim every sale in @backlog { sale.store == @store }
+  claim every sale in @recently_sent { sale.store == @store }
 
 table straggler_chance(store: Store) -> F64 {
   :downtown or :mall => 0.08
@@ -61,10 +65,18 @@ spec fn Link.keeps_sales_of(self, earlier: Link) -> Bool {
 
 pub fn Link.is_online(self) -> Bool { @connection == :online }
 
+// The store is still offline at `now`, and all that left it earlier has arrived.
+pub spec fn Link.is_dead_at(self, now: Int) -> Bool {
+  @packets.is_empty()
+    and (@connection == :offline or (@connection is :offline_until(end) and now < end))
+}
+
 // Whether a sale made now would have to wait in the store.
 pub fn Link.is_blocked(self) -> Bool { not @is_online() or not @backlog.is_empty() }
 
 pub fn Link.send(edit self, sale: Sale, conditions: Conditions) {
+  proved require sale.store == @store
+  claim @connection == old @connection and (@connection == :online or @packets == old @packets)
   claim every other: Sale {
     @carries(other) == (other == sale or (old self).carries(other))
   }
@@ -93,6 +105,18 @@ pub fn Link.tick(edit self, now: Seconds, conditions: Conditions) -> List<Messag
     if @may_deliver(sale) or result.has(:sale(sale)) { (old self).may_deliver(sale) }
   }
 
+  // An offline store sends nothing.
+  claim if (old self).is_dead_at(now) {
+    result.is_empty() and @packets.is_empty() and @connection == old @connection
+  }
+
+  // No store vouches for the present while it still holds sales.
+  claim every packet in @packets {
+    if packet.message is :heartbeat(_, at) and not (old @packets).has(packet) {
+      at == now and @backlog.is_empty()
+    }
+  }
+
   if @connection is :offline_until(end) and now >= end { @connection = :online }
   if @is_online() { @upload_backlog(now, conditions) }
 
@@ -109,6 +133,7 @@ pub fn Link.tick(edit self, now: Seconds, conditions: Conditions) -> List<Messag
 
 pub fn Link.resend_recent(edit self, now: Seconds) {
   claim @keeps_sales_of(old self)
+  claim old @connection == :online or identical(self, old self)
 
   if not @is_online() { return }
   for sale in copy @recently_sent {
@@ -138,6 +163,8 @@ fn Link.draw_trip(edit self, conditions: Conditions) -> Seconds {
 }
 
 fn Link.dispatch(edit self, sale: Sale, now: Seconds, trip: Seconds, conditions: Conditions) {
+  proved require sale.store == @store
+
   @recently_sent.push(sale)
   @launch(:sale(sale), now, trip)
 
@@ -149,6 +176,8 @@ fn Link.dispatch(edit self, sale: Sale, now: Seconds, trip: Seconds, conditions:
 }
 
 fn Link.launch(edit self, message: Message, now: Seconds, trip: Seconds, is_copy: Bool = false) {
+  proved require message.sender() == @store
+
   @packets.push(Packet { id: @next_packet_id, message, sent_at: now, due_at: now + trip, is_copy })
   @next_packet_id += 1
 }
