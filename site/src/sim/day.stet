@@ -53,7 +53,9 @@ pub type Day {
     @pipeline.ledger.counted.has(id) == (receipt.fate != :on_the_way)
   }
   claim every _, sale in @pipeline.ledger.counted { was_rung_up(@receipts, sale) }
-  // The lines have no sales but those.
+  // Nothing is sold after closing time, in a minute that the page would never show.
+  claim every receipt in @receipts { receipt.sale.at < 60 * @minutes }
+  // The lines have no sales but those that were rung up.
   claim every link in @links {
     every sale: Sale {
       if link.may_deliver(sale) { was_rung_up(@receipts, sale) }
@@ -212,6 +214,8 @@ spec fn Day.kept_offline_stores_silent(self, earlier: Day) -> Bool {
 }
 
 pub fn Day.run_to_end(edit self) {
+  claim @is_over() and @policy == old @policy
+
   while not @is_over() { @tick() }
 }
 
@@ -277,6 +281,8 @@ fn Day.run_line(edit self, store: Store, conditions: Conditions) {
 }
 
 fn Day.trade(edit self, store: Store, conditions: Conditions) {
+  proved require @is_open()
+
   // A sale is stamped with the time when it happened.
   claim every receipt in @receipts[old @receipts.size..] { receipt.sale.at == @now() }
 
