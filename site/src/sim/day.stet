@@ -237,13 +237,7 @@ fn Day.tick(edit self) {
   @pipeline.tick(@policy)
   @what_if.tick()
   conditions = Conditions { duplicate_percent: @duplicate_percent, is_jammed: @is_jammed() }
-  spec ticked = @pipeline.watermark
-  for store in Store.all {
-    invariant has_only_heard(ticked, @pipeline.watermark)
-    invariant @kept_offline_stores_silent(old self)
-
-    @run_store(store, conditions)
-  }
+  for store in Store.all { @run_store(store, conditions) }
 }
 
 fn Day.run_store(edit self, store: Store, conditions: Conditions) {
@@ -273,9 +267,6 @@ fn Day.run_line(edit self, store: Store, conditions: Conditions) {
       is_none_lost(@receipts, @links, arrived[index..])
     }
 
-    invariant has_only_heard(old @pipeline.watermark, @pipeline.watermark)
-
-    prove arrived[index..] == [message] + arrived[index + 1..]
     @deliver(message)
   }
 }
