@@ -31,6 +31,13 @@ test "clicking a dot takes its settings, and doesn't rewrite what happened" {
   expect text_of(tab, ".readout li:last-child").ends_with("0.00% corrected")
 }
 
+test "going on without an offline store raises the error" {
+  tab = open_paused()
+  tab.click("Mall connected")
+  skip_minutes(tab, 10)
+  expect text_of(tab, ".readout li:first-child").contains(" 8.66% ")
+}
+
 // By then a 3-minute limit has reported 33 minutes, and a 10-minute one still only 23.
 test "a setting that's still waiting for an offline store is drawn as the slower one" {
   tab = open_paused()
