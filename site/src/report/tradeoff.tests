@@ -1,4 +1,6 @@
 import ../rules/sales { Store }
+import ../sim/day { idle_limits }
+import ../sim/meddling { Meddling, Tens, meddle }
 
 fn point_of(chart: Chart, policy: Policy) -> Point? {
   chart.curves.flat_map(curve => curve.choices).first_where(it => it.policy == policy)?.point
@@ -58,4 +60,58 @@ fn mean_wait_so_far(day: Day) -> F64 {
   })
 
   F64(waits.sum()) / F64(waits.size)
+}
+
+// Works out a real day's error from its tills and its first reports, without the chart's code.
+fn plain_error(day: Day) -> F64 {
+  finals = day.pipeline.ledger.finals
+  sold = day.receipts.filter(it => it.sale.at < 60 * finals.size).sum(it => it.sale.cents)
+  if sold == 0 { 0.0 } else { 100.0 * F64(sold - finals.sum(it => it.cents)) / F64(sold) }
+}
+
+// Each point's number of final minutes, and its error.
+fn errors_of(day: Day) -> List<(Int, F64)> {
+  chart = Chart.of(day)
+  var errors: List<(Int, F64)> = [(day.pipeline.ledger.finals.size, chart.actual.error)]
+  for limit, family in day.what_if.families {
+    for wait, trial in family.trials {
+      errors.push((trial.score.final_minutes, chart.curves[limit].choices[wait].point.error))
+    }
+  }
+
+  errors
+}
+
+type Meddlings = List<Meddling> where it.size <= 8
+
+test "whatever is done to a day, an error is how far the first reports fell short of the tills" (
+  seed: u8,
+  wait: Tens,
+  meddlings: Meddlings,
+) {
+  set_time_limit(120s)
+  var played = Day(seed, minutes: 14), replayed = Day(seed, minutes: 14)
+  replayed.policy = Policy { wait: 10 * wait, idle_after: idle_limits[seed % 3] }
+  while not played.is_over() {
+    if played.now() % 90 == 0 and meddlings.get(played.now() / 90) is some(meddling) {
+      meddle(edit played, meddling)
+      if meddling is not :set_policy(_, _) { meddle(edit replayed, meddling) }
+    }
+
+    before = errors_of(played)
+    played.run(15)
+    replayed.run(15)
+    chart = Chart.of(played)
+    expect chart.actual.error == plain_error(played)
+
+    // One of the two days may end before the other.
+    if replayed.now() == played.now() {
+      expect point_of(chart, replayed.policy)?.error == plain_error(replayed)
+    }
+
+    // Only another final minute moves an error.
+    for index, (final_minutes, error) in errors_of(played) {
+      if final_minutes == before[index].0 { expect error == before[index].1 }
+    }
+  }
 }

@@ -1,30 +1,5 @@
 import ../rules/what_if { Score, Trial }
-
-type Tens = Int where 0 <= it <= 12
-
-type Meddling =
-  | pass(Tens)
-  | disconnect(Store)
-  | reconnect(Store)
-  | duplicate(Percent)
-  | resend
-  | jam
-  | set_policy(wait: Tens, idle_after: Tens)
-
-fn meddle(edit day: Day, meddling: Meddling) {
-  match meddling {
-    :pass(tens) => day.run(10 * tens)
-    :disconnect(store) => day.set_connection(store, :offline)
-    :reconnect(store) => day.set_connection(store, :online)
-    :duplicate(percent) => day.duplicate_percent = percent
-    :resend => day.resend_recent()
-    :jam => day.jam(60)
-    :set_policy(wait, idle_after) => day.policy = Policy {
-      wait: 10 * wait,
-      idle_after: 20 + 10 * idle_after,
-    }
-  }
-}
+import ./meddling { Meddling, Tens, meddle }
 
 test "whatever is done to it, a day ends with every total equal to the tills'" (
   seed: u8,
