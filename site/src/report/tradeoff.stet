@@ -3,6 +3,7 @@ import ../rules/watermark { Policy }
 import ../rules/what_if { Score }
 import ../sim/day { Day }
 import ./format
+import ./shortfall { Shortfall, Takings, running_takings }
 
 const delay_steps = [15, 30, 60, 120, 300, 600, 1800, 3600]
 const error_steps = [1, 2, 5, 10, 20]
@@ -22,12 +23,14 @@ pub fn Axis.marks(self) -> List<Int> { List.filled_by(@end / @step + 1, index =>
 
 pub fn Axis.percent(self, value: F64) -> F64 { 100.0 * value / F64(@end) }
 
-// `delay` is in seconds, and `error` in percent.
-pub data Point { delay: F64, error: F64 }
+// `delay` is in seconds.
+pub data Point { delay: F64, shortfall: Shortfall }
+
+pub fn Point.error(self) -> F64 { @shortfall.percent() }
 
 pub fn Point.text(self) -> Text {
   seconds = @delay.round().to_int() else panic("a score is finite")
-  "final after {format.duration(seconds)}, with {@error.to_fixed(2)}% corrected"
+  "final after {format.duration(seconds)}, {@error().to_fixed(2)}% short"
 }
 
 pub data Choice { policy: Policy, point: Point }
@@ -37,36 +40,40 @@ pub data Curve { key idle_after: Int, choices: List<Choice> }
 pub data Chart { curves: List<Curve>, actual: Point, delay: Axis, error: Axis }
 
 pub fn Chart.of(day: Day) -> Chart {
-  actual = point_for(Score.of(day.pipeline.ledger, day.minutes), day)
+  takings = running_takings(day)
+  actual = point_for(Score.of(day.pipeline.ledger, day.minutes), day, takings)
   curves = day.what_if.families.map(family => Curve {
     idle_after: family.idle_after,
-    choices: family.trials.map(it => Choice { policy: it.policy, point: point_for(it.score, day) }),
+    choices: family.trials.map(it => Choice {
+      policy: it.policy,
+      point: point_for(it.score, day, takings),
+    }),
   })
 
-  var corner = copy actual
+  var delay = actual.delay, error = actual.error()
   for choice in curves.flat_map(curve => curve.choices) {
-    corner.delay = max(corner.delay, choice.point.delay)
-    corner.error = max(corner.error, choice.point.error)
+    delay = max(delay, choice.point.delay)
+    error = max(error, choice.point.error())
   }
 
   Chart {
     curves,
     actual,
-    delay: Axis.reaching(corner.delay, delay_steps),
-    error: Axis.reaching(corner.error, error_steps),
+    delay: Axis.reaching(delay, delay_steps),
+    error: Axis.reaching(error, error_steps),
   }
 }
 
-fn point_for(score: Score, day: Day) -> Point {
+fn point_for(score: Score, day: Day, takings: [Takings]) -> Point {
   Point {
     delay: score.mean_delay_at(day.now(), day.minutes),
-    error: score.error_percent(day.what_if.counted_cents),
+    shortfall: Shortfall.of(score, takings),
   }
 }
 
 // These give a point's place in percent, from the top left corner.
 pub fn Chart.x(self, point: Point) -> F64 { @delay.percent(point.delay) }
-pub fn Chart.y(self, point: Point) -> F64 { 100.0 - @error.percent(point.error) }
+pub fn Chart.y(self, point: Point) -> F64 { 100.0 - @error.percent(point.error()) }
 
 expect Axis.reaching(0.0, error_steps).marks() == [0, 1]
 expect Axis.reaching(7.2, error_steps).marks() == [0, 2, 4, 6, 8]

@@ -1,6 +1,7 @@
 import ../rules/sales { Store }
 import ../sim/day { idle_limits }
 import ../sim/meddling { Meddling, Tens, meddle }
+import ../sim/opening { first_seed, morning }
 
 fn point_of(chart: Chart, policy: Policy) -> Point? {
   chart.curves.flat_map(curve => curve.choices).first_where(it => it.policy == policy)?.point
@@ -62,6 +63,58 @@ fn mean_wait_so_far(day: Day) -> F64 {
   F64(waits.sum()) / F64(waits.size)
 }
 
+// Gives a point's error, and then the cents that were corrected, are to come and were taken.
+fn amounts(point: Point) -> (Text, Int, Int, Int) {
+  Shortfall { takings, corrected_cents } = point.shortfall
+  (point.error().to_fixed(2), corrected_cents, takings.to_come_cents, takings.cents)
+}
+
+fn dot(day: Day, wait: Int, idle_after: Int) -> Point {
+  point_of(Chart.of(day), Policy { wait, idle_after }) else panic("there's no such dot")
+}
+
+test "each point is scored by its own final minutes" {
+  day = morning(first_seed)
+  expect amounts(Chart.of(day).actual) == ("4.48", 653_09, 0, 14_571_58)
+  expect amounts(dot(day, 0, 60)) == ("10.90", 1598_08, 62_97, 15_239_42)
+  expect dot(day, 40, 600).error().to_fixed(2) == "1.33"
+}
+
+test "what an offline store holds is in the shortfall, and stays there when it arrives" {
+  var day = morning(first_seed)
+  day.set_connection(:mall, :offline)
+  day.run(10 * 60)
+  expect amounts(Chart.of(day).actual) == ("8.66", 740_19, 1025_39, 20_378_43)
+  expect [60, 600].map(limit => dot(day, 40, limit).error().to_fixed(2)) == ["8.90", "1.33"]
+
+  day.set_connection(:mall, :online)
+  day.run(60)
+  expect amounts(Chart.of(day).actual) == ("8.32", 1765_58, 0, 21_226_13)
+}
+
+test "what's held for provisional minutes is in neither amount" {
+  var day = morning(first_seed)
+  for store in Store.all { day.set_connection(store, :offline) }
+  day.run(10 * 60)
+  expect day.cents_on_the_way == 5947_09
+  expect amounts(Chart.of(day).actual) == ("4.48", 653_09, 0, 14_571_58)
+}
+
+test "when the day is over, all of its shortfall has been corrected" {
+  set_time_limit(120s)
+  var day = morning(first_seed)
+  day.set_connection(:harbor, :offline)
+  day.run_to_end()
+  expect amounts(Chart.of(day).actual) == ("23.64", 70_627_84, 0, 298_745_23)
+}
+
+test "there's no error before a minute is final" {
+  var day = Day(1)
+  day.run(50)
+  expect day.cents_on_the_way > 0
+  expect amounts(Chart.of(day).actual) == ("0.00", 0, 0, 0)
+}
+
 // Works out a real day's error from its tills and its first reports, without the chart's code.
 fn plain_error(day: Day) -> F64 {
   finals = day.pipeline.ledger.finals
@@ -72,10 +125,10 @@ fn plain_error(day: Day) -> F64 {
 // Each point's number of final minutes, and its error.
 fn errors_of(day: Day) -> List<(Int, F64)> {
   chart = Chart.of(day)
-  var errors: List<(Int, F64)> = [(day.pipeline.ledger.finals.size, chart.actual.error)]
+  var errors: List<(Int, F64)> = [(day.pipeline.ledger.finals.size, chart.actual.error())]
   for limit, family in day.what_if.families {
     for wait, trial in family.trials {
-      errors.push((trial.score.final_minutes, chart.curves[limit].choices[wait].point.error))
+      errors.push((trial.score.final_minutes, chart.curves[limit].choices[wait].point.error()))
     }
   }
 
@@ -102,11 +155,11 @@ test "whatever is done to a day, an error is how far the first reports fell shor
     played.run(15)
     replayed.run(15)
     chart = Chart.of(played)
-    expect chart.actual.error == plain_error(played)
+    expect chart.actual.error() == plain_error(played)
 
     // One of the two days may end before the other.
     if replayed.now() == played.now() {
-      expect point_of(chart, replayed.policy)?.error == plain_error(replayed)
+      expect point_of(chart, replayed.policy)?.error() == plain_error(replayed)
     }
 
     // Only another final minute moves an error.

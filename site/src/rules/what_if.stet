@@ -67,11 +67,6 @@ fn Score.mean_delay(self) -> F64 {
   if @final_minutes == 0 { 0.0 } else { F64(@total_delay) / F64(@final_minutes) }
 }
 
-// The share of all the revenue that has arrived that came as corrections.
-pub fn Score.error_percent(self, counted_cents: Int) -> F64 {
-  if counted_cents == 0 { 0.0 } else { 100.0 * F64(@late_cents) / F64(counted_cents) }
-}
-
 pub data Trial { policy: Policy, score: Score = Score {} }
 
 // The trials that share an idle limit.
@@ -80,7 +75,6 @@ pub data Family { key idle_after: Seconds, watermark: Watermark, trials: List<Tr
 pub type WhatIf {
   pub readonly minutes: Size,
   pub readonly families: List<Family>,
-  pub readonly counted_cents: Int = 0,
   pub readonly history: ProofOnly<List<Event>> = proof_only([]),
 }
   claim every family in @families { family.is_right(@history, @minutes) }
@@ -98,7 +92,7 @@ spec fn Trial.is_right(self, watermark: Watermark, history: [Event], minutes: In
 }
 
 pub fn WhatIf.new(waits: [Int], idle_limits: [Int], minutes: Size) -> WhatIf {
-  claim result.history.is_empty() and result.minutes == minutes and result.counted_cents == 0
+  claim result.history.is_empty() and result.minutes == minutes
 
   families = idle_limits.map(idle_after => {
     trials = waits.map(wait => Trial { policy: Policy { wait, idle_after } })
@@ -115,7 +109,6 @@ pub fn WhatIf.receive(edit self, message: Message, is_copy: Bool) {
   claim @history == old @history + [:arrival(message)] and @minutes == old @minutes
 
   for edit family in @families { family.receive(message, is_copy) }
-  if message is :sale(sale) and not is_copy { @counted_cents += sale.cents }
   @history = proof_only(@history + [:arrival(message)])
 }
 

@@ -1,13 +1,13 @@
 import ./sales { Sale }
 
-test "a score has the mean delay of the final minutes, and the share that came late" {
+test "a score has the mean delay of the final minutes, and what came late" {
   var ledger = Ledger()
   _ = ledger.record(Sale { id: 1, store: :mall, at: 10, cents: 700 }, 15)
   ledger.finalize_next(70)
   ledger.finalize_next(155)
   _ = ledger.record(Sale { id: 2, store: :mall, at: 20, cents: 100 }, 160)
   expect Score.of(ledger, 5).mean_delay() == 22.5
-  expect Score.of(ledger, 5).error_percent(800) == 12.5
+  expect Score.of(ledger, 5).late_cents == 100
 }
 
 test "a minute after closing time isn't scored" {
@@ -23,4 +23,4 @@ test "a provisional minute counts once it has waited longer than the mean" {
   expect score.mean_delay_at(900, 4) == (100.0 + 720.0 + 660.0) / 4.0
 }
 
-expect Score {}.mean_delay() == 0.0 and Score {}.error_percent(0) == 0.0
+expect Score {}.mean_delay() == 0.0

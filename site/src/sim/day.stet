@@ -80,7 +80,6 @@ pub type Day {
   }
   // The other policies are scored on the very seconds and messages that the pipeline has had.
   claim @what_if.history == @pipeline.history and @what_if.minutes == @minutes
-  claim @what_if.counted_cents == @pipeline.ledger.counted.values().sum(sale => sale.cents)
   // Whatever is done to a day, its watermark doesn't move backward, and what was reported stays.
   claim every method { @pipeline.follows(old @pipeline) }
   // No sale is lost on its way.

@@ -77,8 +77,6 @@ test "a what-if score is what a day that really used its policy gets" (
 
   trial = played.what_if.families[family].trials[wait]
   expect trial == Trial { policy: replayed.policy, score: Score.of(replayed.pipeline.ledger, 30) }
-  expect played.what_if.counted_cents
-    == replayed.pipeline.ledger.counted.values().sum(sale => sale.cents)
 }
 
 // An outage's start and length are in minutes, so it can outlast any idle limit, and the day.

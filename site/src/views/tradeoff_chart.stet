@@ -34,7 +34,7 @@ pub view TradeoffChart(day: Day) {
 
 view Key(chart: Chart) {
   <div class="key">
-    <span class="axis-title">"↑ Revenue that came as corrections"</span>
+    <span class="axis-title">"↑ Revenue missing when called final"</span>
     for index, curve in chart.curves {
       <span class="series-name series-{index}">
         "Idle after {format.duration(curve.idle_after)}"

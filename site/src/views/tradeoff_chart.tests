@@ -3,23 +3,23 @@ import ../page_helpers { open_paused, skip_minutes, style_percent, text_of }
 
 with test_tabs
 
-// The 23 final minutes waited 70.09 s on average, and $653.09 of $15,424.43 came late.
+// The 23 final minutes waited 70.09 s on average, and $653.09 of their $14,571.58 came late.
 test "the chart shows what really happened, on the curve of the settings that were used" {
   tab = open_paused()
   expect tab.texts(css(".readout li")) == [
-    "What really happened: final after 1 min 10 s, with 4.23% corrected",
-    "Your settings, if used all day: final after 1 min 10 s, with 4.23% corrected",
+    "What really happened: final after 1 min 10 s, 4.48% short",
+    "Your settings, if used all day: final after 1 min 10 s, 4.48% short",
   ]
   expect tab.texts(css(".delay-mark span")).last() == "180 s"
   expect tab.texts(css(".error-mark span")).last() == "12%"
   for marker in [".plot .actual", ".choice[aria-pressed=true]"] {
     expect style_percent(tab, marker, "left") == "38.9"
-    expect style_percent(tab, marker, "top") == "64.7"
+    expect style_percent(tab, marker, "top") == "62.7"
   }
 
   points = tab.attribute(css(".is-chosen polyline"), "points") else panic("it has no points")
   (x, y) = points.split(' ').list()[4].cut(',')
-  expect x.starts_with("38.9") and y?.starts_with("64.7") == true
+  expect x.starts_with("38.9") and y?.starts_with("62.65") == true
 }
 
 test "clicking a dot takes its settings, and doesn't rewrite what happened" {
@@ -27,8 +27,8 @@ test "clicking a dot takes its settings, and doesn't rewrite what happened" {
   tab.click(css(".series-2 .choice:last-child"))
   expect tab.value("Wait for stragglers") == "120"
   expect tab.attribute("10 min", "aria-pressed") == "true"
-  expect text_of(tab, ".readout li:first-child").ends_with("4.23% corrected")
-  expect text_of(tab, ".readout li:last-child").ends_with("0.00% corrected")
+  expect text_of(tab, ".readout li:first-child").ends_with("4.48% short")
+  expect text_of(tab, ".readout li:last-child").ends_with("0.00% short")
 }
 
 test "going on without an offline store raises the error" {
