@@ -30,7 +30,9 @@ pub fn Point.error(self) -> F64 { @shortfall.percent() }
 
 pub fn Point.text(self) -> Text {
   seconds = @delay.round().to_int() else panic("a score is finite")
-  "final after {format.duration(seconds)}, {@error().to_fixed(2)}% short"
+  text = "final after {format.duration(seconds)}, {@error().to_fixed(2)}% short"
+  to_come = @shortfall.takings.to_come_cents
+  if to_come == 0 { text } else { "{text}, with {format.dollars(to_come)} still to come" }
 }
 
 pub data Choice { policy: Policy, point: Point }

@@ -37,6 +37,13 @@ pub view Guide(on.close) {
       </dd>
       <dt>"Duplicate"</dt>
       <dd>"Each sale has an id, so a second copy is recognized and dropped."</dd>
+      <dt>"Error"</dt>
+      <dd>
+        "In the chart, how far a setting's final totals fell short when it first reported them, as "
+        "a share of what the tills took in those minutes. That counts corrections, and sales still "
+        "to come from a store or its line. A real pipeline would learn the part still to come only "
+        "later."
+      </dd>
     </dl>
     <shortcuts.Sheet class="keys" commands={commands.all()}/>
   </Dialog>

@@ -48,3 +48,8 @@ polyline { fill: none; stroke: var(--tone); stroke-width: 1.5; opacity: 0.55; ve
   .key .axis-title { order: 1; width: 100%; }
   .readout b { display: block; }
 }
+
+/* "Still to come" takes a third line here. Its room is kept, so that the page below doesn't jump. */
+@media (max-width: 519px) {
+  .readout span { min-height: 3lh; }
+}

@@ -31,11 +31,47 @@ test "clicking a dot takes its settings, and doesn't rewrite what happened" {
   expect text_of(tab, ".readout li:last-child").ends_with("0.00% short")
 }
 
-test "going on without an offline store raises the error" {
+test "going on without an offline store raises the error, and says what's still to come" {
   tab = open_paused()
   tab.click("Mall connected")
   skip_minutes(tab, 10)
-  expect text_of(tab, ".readout li:first-child").contains(" 8.66% ")
+  expect text_of(tab, ".readout li:first-child")
+    == "What really happened: final after 1 min 20 s, 8.66% short, with $1,025.39 still to come"
+  tab.click("Mall connected")
+  skip_minutes(tab, 1)
+  expect text_of(tab, ".readout li:first-child").ends_with(", 8.32% short")
+}
+
+test "after a change of settings, each line under the chart has its own error" {
+  tab = open_paused()
+  tab.type("Wait for stragglers", "0")
+  tab.click("1 min")
+  tab.click("Mall connected")
+  skip_minutes(tab, 5)
+  expect tab.texts(css(".readout li")) == [
+    "What really happened: final after 1 min, 7.43% short, with $517.65 still to come",
+    "Your settings, if used all day: final after 17 s, 12.76% short, with $517.65 still to come",
+  ]
+}
+
+test "the axis, the dots and the guide don't call the whole shortfall corrected" {
+  tab = open_paused()
+  expect text_of(tab, ".key .axis-title") == "↑ Revenue missing when called final"
+  expect tab.name_of(css(".series-0 .choice:first-of-type"))
+    == "Wait 0 s, idle after 1 min: final after 16 s, 10.90% short, with $62.97 still to come"
+  tab.click("How it works")
+  expect text_of(tab, ".terms dd:last-child")
+    .ends_with("A real pipeline would learn the part still to come only later.")
+}
+
+test "the lines under the chart keep their height when something is still to come" {
+  set_time_limit(120s)
+  tab = open_paused()
+  tab.resize(each(340, 390, 700, 1240), 2400)
+  height = tab.bounding_box(css(".readout")).height
+  tab.type("Wait for stragglers", "0")
+  expect text_of(tab, ".readout li:last-child").ends_with("still to come")
+  expect tab.bounding_box(css(".readout")).height == height
 }
 
 // By then a 3-minute limit has reported 33 minutes, and a 10-minute one still only 23.
