@@ -1,9 +1,11 @@
 // Lays out the chart of speed against error.
+import ../rules/pipeline { Pipeline }
+import ../rules/replay { replay }
 import ../rules/watermark { Policy }
 import ../rules/what_if { Score }
 import ../sim/day { Day }
 import ./format
-import ./shortfall { Shortfall, Takings, running_takings }
+import ./shortfall { Shortfall, Takings, every_cent_is_accounted_for, running_takings }
 
 const delay_steps = [15, 30, 60, 120, 300, 600, 1800, 3600]
 const error_steps = [1, 2, 5, 10, 20]
@@ -42,6 +44,16 @@ pub data Curve { key idle_after: Int, choices: List<Choice> }
 pub data Chart { curves: List<Curve>, actual: Point, delay: Axis, error: Axis }
 
 pub fn Chart.of(day: Day) -> Chart {
+  // For every point, what was first reported plus the shortfall is what the tills took.
+  claim result.actual.shortfall.describes(day.pipeline, day)
+  claim every curve in result.curves {
+    every choice in curve.choices {
+      if replay(day.pipeline.history, choice.policy) is some(real) {
+        choice.point.shortfall.describes(real, day)
+      }
+    }
+  }
+
   takings = running_takings(day)
   actual = point_for(Score.of(day.pipeline.ledger, day.minutes), day, takings)
   curves = day.what_if.families.map(family => Curve {
@@ -67,6 +79,15 @@ pub fn Chart.of(day: Day) -> Chart {
 }
 
 fn point_for(score: Score, day: Day, takings: [Takings]) -> Point {
+  proved require every count, item in takings { item.describes(day.receipts, count) }
+  claim every real: Pipeline {
+    if real.history == day.pipeline.history and score.describes(real.ledger, day.minutes) {
+      result.shortfall.describes(real, day)
+    }
+  } by {
+    every_cent_is_accounted_for(real, day, score.final_minutes)
+  }
+
   Point {
     delay: score.mean_delay_at(day.now(), day.minutes),
     shortfall: Shortfall.of(score, takings),

@@ -39,6 +39,13 @@ pub spec fn change_in(corrections: [Correction], minute: Int) -> Int {
   corrections.sum(it => if it.sale.minute() == minute { it.after - it.before } else { 0 })
 }
 
+// What was first reported for the first `count` minutes, which have to be final.
+pub spec fn Ledger.first_reported(self, count: Int) -> Int { @finals[..count].sum(it => it.cents) }
+
+pub spec fn Ledger.corrected_before(self, minute: Int) -> Int {
+  @corrections.sum(it => if it.sale.minute() < minute { it.sale.cents } else { 0 })
+}
+
 pub fn Ledger.new() -> Ledger { Ledger {} }
 
 pub fn Ledger.total(self, minute: Int) -> Int { @totals.get(minute) else 0 }

@@ -1,7 +1,7 @@
 // The pipeline joins the watermark to the ledger. Other files can change it only by giving it a
 // message or letting a second pass, so the claims here cover all that the page can do to it.
 import ./ledger { Correction, Final, Ledger, Outcome }
-import ./sales { Message, Seconds, Store }
+import ./sales { Message, Sale, Seconds, Store }
 import ./watermark { Policy, Source, Watermark }
 
 pub type Event = second | arrival(Message)
@@ -14,12 +14,24 @@ pub type Pipeline {
 }
   // The sales that are counted are just those that have arrived.
   claim every id: Int { @ledger.counted.has(id) == has_arrived(@history, id) }
+  claim @ledger.counted.values() == first_arrivals(@history)
   // A minute is final exactly when the watermark has reached its end.
   claim @ledger.finals.size == @watermark.time / 60
   claim every method { @follows(old self) }
 
 pub spec fn has_arrived(history: [Event], id: Int) -> Bool {
   history.any(event => event is :arrival(:sale(sale)) and sale.id == id)
+}
+
+// The sales that have arrived, without their copies. No policy has a say in this.
+spec fn first_arrivals(history: [Event]) -> [Sale] {
+  last = history.last() else return []
+  earlier = history[..history.size - 1]
+  if last is :arrival(:sale(sale)) and not has_arrived(earlier, sale.id) {
+    first_arrivals(earlier) + [sale]
+  } else {
+    first_arrivals(earlier)
+  }
 }
 
 // Nothing that `earlier` told anyone has been taken back: neither the clock nor the watermark is

@@ -20,8 +20,7 @@ pub data Score { final_minutes: Int = 0, total_delay: Int = 0, late_cents: Int =
 pub spec fn Score.describes(self, ledger: Ledger, minutes: Int) -> Bool {
   @final_minutes == min(ledger.finals.size, minutes)
     and @total_delay == delay_of(ledger.finals, @final_minutes)
-    and @late_cents
-      == ledger.corrections.sum(it => if it.sale.minute() < minutes { it.sale.cents } else { 0 })
+    and @late_cents == ledger.corrected_before(minutes)
 }
 
 // Adds up how long after its end each of the first `count` minutes was called final.
