@@ -3,7 +3,7 @@
 import ../rules/ledger { change_in }
 import ../rules/pipeline { Pipeline }
 import ../rules/what_if { Score }
-import ../sim/day { Day, Receipt, cents_in }
+import ../sim/day { Day, Receipt, cents_in, taken_before }
 
 // What the tills took in some minutes, and how much of that is still in a store or on a line.
 pub data Takings { cents: Int = 0, to_come_cents: Int = 0 }
@@ -11,10 +11,6 @@ pub data Takings { cents: Int = 0, to_come_cents: Int = 0 }
 // These are the takings of the first `count` minutes.
 pub spec fn Takings.describes(self, receipts: [Receipt], count: Int) -> Bool {
   @cents == taken_before(receipts, count) and @to_come_cents == to_come_before(receipts, count)
-}
-
-spec fn taken_before(receipts: [Receipt], minute: Int) -> Int {
-  receipts.sum(it => if it.sale.minute() < minute { it.sale.cents } else { 0 })
 }
 
 spec fn to_come_before(receipts: [Receipt], minute: Int) -> Int {

@@ -1,6 +1,6 @@
 // Lays out the chart of speed against error.
 import ../rules/pipeline { Pipeline }
-import ../rules/replay { replay }
+import ../rules/replay { replay, replay_only_adds }
 import ../rules/watermark { Policy }
 import ../rules/what_if { Score }
 import ../sim/day { Day }
@@ -40,6 +40,12 @@ pub fn Point.text(self) -> Text {
 pub data Choice { policy: Policy, point: Point }
 pub data Curve { key idle_after: Int, choices: List<Choice> }
 
+// It has the shortfall of a real pipeline that used its policy all day.
+spec fn Choice.is_right(self, day: Day) -> Bool {
+  real = replay(day.pipeline.history, @policy) else return true
+  @point.shortfall.describes(real, day)
+}
+
 // `actual` is what the pipeline really did, through any changes to its policy.
 pub data Chart { curves: List<Curve>, actual: Point, delay: Axis, error: Axis }
 
@@ -47,11 +53,7 @@ pub fn Chart.of(day: Day) -> Chart {
   // For every point, what was first reported plus the shortfall is what the tills took.
   claim result.actual.shortfall.describes(day.pipeline, day)
   claim every curve in result.curves {
-    every choice in curve.choices {
-      if replay(day.pipeline.history, choice.policy) is some(real) {
-        choice.point.shortfall.describes(real, day)
-      }
-    }
+    every choice in curve.choices { choice.is_right(day) }
   }
 
   takings = running_takings(day)
@@ -92,6 +94,37 @@ fn point_for(score: Score, day: Day, takings: [Takings]) -> Point {
     delay: score.mean_delay_at(day.now(), day.minutes),
     shortfall: Shortfall.of(score, takings),
   }
+}
+
+// A point's error changes only when it calls another minute final, whatever arrives meanwhile.
+pub proof fn actual_error_stays(earlier: Day, later: Day) {
+  require later.follows(earlier)
+  require has_as_many_finals(earlier.pipeline, later.pipeline, later.minutes)
+  claim if Chart.of(earlier) returns was {
+    if Chart.of(later) returns chart { chart.actual.has_same_error_as(was.actual) }
+  }
+}
+
+pub proof fn choice_error_stays(earlier: Day, later: Day, was: Choice, choice: Choice) {
+  require later.follows(earlier)
+  require was.is_right(earlier) and choice.is_right(later) and choice.policy == was.policy
+  claim if replay(earlier.pipeline.history, was.policy) is some(before)
+      and replay(later.pipeline.history, was.policy) is some(after)
+      and has_as_many_finals(before, after, later.minutes) {
+    choice.point.has_same_error_as(was.point)
+  }
+
+  replay_only_adds(earlier.pipeline.history, later.pipeline.history, was.policy)
+}
+
+// An error is one of these two amounts as a share of the other.
+spec fn Point.has_same_error_as(self, other: Point) -> Bool {
+  @shortfall.cents() == other.shortfall.cents()
+    and @shortfall.takings.cents == other.shortfall.takings.cents
+}
+
+spec fn has_as_many_finals(before: Pipeline, after: Pipeline, minutes: Int) -> Bool {
+  min(before.ledger.finals.size, minutes) == min(after.ledger.finals.size, minutes)
 }
 
 // These give a point's place in percent, from the top left corner.

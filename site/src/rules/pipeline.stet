@@ -15,12 +15,18 @@ pub type Pipeline {
   // The sales that are counted are just those that have arrived.
   claim every id: Int { @ledger.counted.has(id) == has_arrived(@history, id) }
   claim @ledger.counted.values() == first_arrivals(@history)
+  // The clock counts the seconds that have passed.
+  claim @watermark.now == @history.count(event => event == :second)
   // A minute is final exactly when the watermark has reached its end.
   claim @ledger.finals.size == @watermark.time / 60
   claim every method { @follows(old self) }
 
 pub spec fn has_arrived(history: [Event], id: Int) -> Bool {
   history.any(event => event is :arrival(:sale(sale)) and sale.id == id)
+}
+
+pub spec fn continues(history: [Event], earlier: [Event]) -> Bool {
+  earlier.size <= history.size and history[..earlier.size] == earlier
 }
 
 // The sales that have arrived, without their copies. No policy has a say in this.

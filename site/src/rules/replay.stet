@@ -1,5 +1,5 @@
 // What "if it had been used all day" means. Only claims use this, and the page never runs it.
-import ./pipeline { Event, Pipeline }
+import ./pipeline { Event, Pipeline, continues }
 import ./watermark { Policy }
 
 // A real pipeline that has been through these events with one policy. To a proof, it's none if the
@@ -29,4 +29,18 @@ fn step(pipeline: Pipeline, event: Event, policy: Policy) -> Pipeline? {
   }
 
   next
+}
+
+// A replay of more of the day takes back nothing that a replay of less had reported.
+pub proof fn replay_only_adds(earlier: [Event], later: [Event], policy: Policy) {
+  require continues(later, earlier)
+  claim if replay(earlier, policy) is some(before) and replay(later, policy) is some(after) {
+    after.ledger.finals.starts_with(before.ledger.finals)
+  }
+
+  if later.size > earlier.size {
+    replay_only_adds(earlier, later[..later.size - 1], policy)
+  } else {
+    prove later == earlier
+  }
 }

@@ -107,11 +107,18 @@ pub fn WhatIf.receive(edit self, message: Message, is_copy: Bool) {
   proved require if message is :sale(sale) { is_copy == has_arrived(@history, sale.id) }
   claim @history == old @history + [:arrival(message)] and @minutes == old @minutes
 
-  for edit family in @families { family.receive(message, is_copy) }
+  for edit family in @families {
+    spec before = family
+    family.receive(message, is_copy)
+    proof arrival_keeps_family_right(before, family, message, is_copy, @history, @minutes)
+  }
+
   @history = proof_only(@history + [:arrival(message)])
 }
 
 fn Family.receive(edit self, message: Message, is_copy: Bool) {
+  claim @has_received(old self, message, is_copy)
+
   @watermark.hear(message.sender(), message.stamp())
   if message is :sale(sale) and not is_copy {
     for edit trial in @trials {

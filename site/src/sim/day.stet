@@ -2,7 +2,7 @@
 // every sale as soon as it's made, so the page can show what's still missing.
 import random { Rng }
 import ../rules/ledger { Outcome, change_in }
-import ../rules/pipeline { Pipeline }
+import ../rules/pipeline { Pipeline, continues }
 import ../rules/sales { Message, Sale, Seconds, Store }
 import ../rules/watermark { Policy, Source, Watermark }
 import ../rules/what_if { WhatIf }
@@ -82,12 +82,30 @@ pub type Day {
   claim @what_if.history == @pipeline.history and @what_if.minutes == @minutes
   // Whatever is done to a day, its watermark doesn't move backward, and what was reported stays.
   claim every method { @pipeline.follows(old @pipeline) }
+  // Nor is its past changed: events are only added, and no sale goes into a minute that has ended.
+  claim every method {
+    @minutes == old @minutes
+      and continues(@pipeline.history, old @pipeline.history)
+      and keeps_takings(old @receipts, @receipts, old @pipeline.watermark.now)
+  }
   // No sale is lost on its way.
   claim every pub method {
     if is_none_lost(old @receipts, old @links, []) { is_none_lost(@receipts, @links, []) }
   }
   // Only the passing of time reaches the pipeline at all.
   claim every pub method except [run, run_to_end] { identical(@pipeline, old @pipeline) }
+
+// What the claims above say of a day, after anything has been done to `earlier`.
+pub spec fn Day.follows(self, earlier: Day) -> Bool {
+  @pipeline.follows(earlier.pipeline)
+    and @minutes == earlier.minutes
+    and continues(@pipeline.history, earlier.pipeline.history)
+    and keeps_takings(earlier.receipts, @receipts, earlier.pipeline.watermark.now)
+}
+
+spec fn keeps_takings(before: [Receipt], after: [Receipt], until: Int) -> Bool {
+  every minute in 0..=until / 60 { taken_before(after, minute) == taken_before(before, minute) }
+}
 
 // Each sale that hasn't been counted is still on its store's line, or among those `arriving` now.
 spec fn is_none_lost(receipts: [Receipt], links: [Link], arriving: [Message]) -> Bool {
@@ -104,6 +122,10 @@ spec fn was_rung_up(receipts: [Receipt], sale: Sale) -> Bool {
 
 pub spec fn cents_in(receipts: [Receipt], minute: Int, fate: Fate) -> Int {
   receipts.sum(it => if it.fate == fate and it.sale.minute() == minute { it.sale.cents } else { 0 })
+}
+
+pub spec fn taken_before(receipts: [Receipt], minute: Int) -> Int {
+  receipts.sum(it => if it.sale.minute() < minute { it.sale.cents } else { 0 })
 }
 
 pub fn Day.new(seed: Int, minutes: Size = trading_minutes) -> Day {
@@ -176,7 +198,7 @@ pub fn Day.jam(edit self, seconds: Seconds) { @jammed_until = @now() + seconds }
 
 pub fn Day.run(edit self, seconds: Int) {
   claim @is_over() or @now() == old @now() + max(seconds, 0)
-  claim @policy == old @policy
+  claim @policy == old @policy and @follows(old self)
   claim silent_stores_held(old @pipeline.watermark, @pipeline.watermark, @policy)
   claim @kept_offline_stores_silent(old self)
 

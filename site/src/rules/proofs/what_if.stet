@@ -1,4 +1,4 @@
-// The proof that a passing second keeps each trial's score equal to a real pipeline's.
+// The proof that a second or an arrival keeps each trial's score equal to a real pipeline's.
 part of what_if
 
 spec fn Family.has_ticked(self, before: Family, minutes: Int) -> Bool {
@@ -87,4 +87,51 @@ proof fn delay_grows(before: [Final], after: [Final], count: Int, now: Int) {
     == delay_of(before, min(before.size, count)) + added_delay(min(before.size, count), count, now)
 
   if count > 0 { delay_grows(before, after, count - 1, now) }
+}
+
+spec fn Family.has_received(self, before: Family, message: Message, is_copy: Bool) -> Bool {
+  @idle_after == before.idle_after
+    and has_heard(before.watermark, @watermark, message)
+    and @trials.size == before.trials.size
+    and every index, trial in @trials { trial.has_received(before.trials[index], message, is_copy) }
+}
+
+spec fn Trial.has_received(self, was: Trial, message: Message, is_copy: Bool) -> Bool {
+  late_cents = match message {
+    :sale(sale) if not is_copy and sale.minute() < was.score.final_minutes => sale.cents
+    else => 0
+  }
+
+  @policy == was.policy
+    and @score.final_minutes == was.score.final_minutes
+    and @score.total_delay == was.score.total_delay
+    and @score.late_cents == was.score.late_cents + late_cents
+}
+
+spec fn has_heard(before: Watermark, after: Watermark, message: Message) -> Bool {
+  after.now == before.now and after.time == before.time and every store: Store {
+    was = before.source(store)
+    heard = Source { latest: max(was.latest, min(message.stamp(), after.now)), heard_at: after.now }
+    after.source(store) == if store == message.sender() { heard } else { was }
+  }
+}
+
+proof fn arrival_keeps_family_right(
+  before: Family,
+  after: Family,
+  message: Message,
+  is_copy: Bool,
+  history: [Event],
+  minutes: Size,
+) {
+  require if message is :sale(sale) { is_copy == has_arrived(history, sale.id) }
+  require before.is_right(history, minutes) and after.has_received(before, message, is_copy)
+  claim after.is_right(history + [:arrival(message)], minutes)
+
+  prove every index, trial in after.trials {
+    trial.is_right(after.watermark, history + [:arrival(message)], minutes)
+  } by {
+    prove before.trials[index].is_right(before.watermark, history, minutes)
+    prove trial.has_received(before.trials[index], message, is_copy)
+  }
 }
