@@ -65,3 +65,13 @@ test "the shading starts at a store's newest timestamp, and its silence at its l
   expect style_percent(tab, ".lane-mall .unheard", "left") == (100.0 * 1466.0 / 720.0).to_fixed(1)
   expect style_percent(tab, ".lane-mall .unheard", "width") == (100.0 * 124.0 / 720.0).to_fixed(1)
 }
+
+test "when the day is over, no heartbeat is left on a line" {
+  set_time_limit(120s)
+  tab = open_paused()
+  expect tab.count(css(".packet.heartbeat")) == 2
+  tab.click("End the day")
+  expect text_of(tab, ".clock") == "17:00:53"
+  expect text_of(tab, ".readout li:first-child").ends_with(", 2.31% short")
+  expect tab.count(css(".packet")) == 0
+}
