@@ -75,3 +75,17 @@ test "when the day is over, no heartbeat is left on a line" {
   expect text_of(tab, ".readout li:first-child").ends_with(", 2.31% short")
   expect tab.count(css(".packet")) == 0
 }
+
+// A day doesn't wait for copies, so with no wait, or an upload at closing, some are still in
+// flight.
+test "however a day ends, its lines are empty, and the next day's aren't" {
+  set_time_limit(120s)
+  tab = open_paused()
+  tab.type("Sales sent twice", "100")
+  tab.type("Wait for stragglers", each("0", "120"))
+  if each(true, false) { tab.click("Harbor connected") }
+  tab.click("End the day")
+  expect tab.count(css(".wire")) == 5 and tab.count(css(".wire *")) == 0
+  tab.click("New day")
+  expect tab.count(css(".wire *")) > 0
+}
