@@ -24,7 +24,11 @@ pub view Lane(day: Day, store: Store, frame: Frame) {
       ></i>
       for receipt in @receipts key receipt.sale.id { <Dot receipt={receipt} span={frame.span}/> }
     </Track>
-    <Wire link={day.link(store)} style.width="{percent_of(frame.lead(), frame.span)}%"/>
+    <Wire
+      link={day.link(store)}
+      is_day_over={day.is_over()}
+      style.width="{percent_of(frame.lead(), frame.span)}%"
+    />
   </div>
 }
 
@@ -39,16 +43,19 @@ view Dot(receipt: Receipt, span: Int) {
   ></i>
 }
 
-// Messages travel from the store on the right to the pipeline on the left.
-view Wire(link: Link, ...div) {
+// Messages travel from the store on the right to the pipeline on the left. The clock stops without
+// waiting for the last heartbeats and copies, so those aren't drawn.
+view Wire(link: Link, is_day_over: Bool, ...div) {
   <div class="wire" class.is-cut={not link.is_online()} ...>
-    for packet in link.packets {
-      <i
-        class="packet"
-        class.heartbeat={packet.message is :heartbeat(_, _)}
-        class.copy={packet.is_copy}
-        style.right="{percent_traveled(packet, session.smooth_now)}%"
-      ></i>
+    if not is_day_over {
+      for packet in link.packets {
+        <i
+          class="packet"
+          class.heartbeat={packet.message is :heartbeat(_, _)}
+          class.copy={packet.is_copy}
+          style.right="{percent_traveled(packet, session.smooth_now)}%"
+        ></i>
+      }
     }
   </div>
 }
