@@ -89,3 +89,7 @@ test "however a day ends, its lines are empty, and the next day's aren't" {
   tab.click("New day")
   expect tab.count(css(".wire *")) > 0
 }
+
+test "the key says what the blue mark is" {
+  expect text_of(open_paused(), ".legend li:has(.heartbeat)") == "A store's heartbeat"
+}

@@ -22,6 +22,7 @@ i { flex: none; }
 .dot.late { border-radius: 1px; rotate: 45deg; }
 .on-the-way { border: 1.5px solid var(--muted-foreground); }
 .copied { outline: 1.5px solid var(--copy); outline-offset: 1.5px; }
+.heartbeat { width: 2px; height: 10px; margin-inline: 5px; border-radius: 1px; background: var(--watermark); }
 
 @media (max-width: 899px) {
   .timeline { grid-template-columns: minmax(0, 1fr); }
