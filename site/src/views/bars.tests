@@ -30,3 +30,11 @@ test "the watermark's line crosses 09:23 at 38 seconds, and the clock's crosses 
   expect ((band.x - bar.x) / bar.width * 60.0).round() == 38.0
   expect ((band.x + band.width - bar.x) / bar.width * 60.0).round() == 90.0
 }
+
+test "neither line strikes through the newest totals as the page opens" {
+  tab = open_paused()
+  lines = tab.bounding_box(css(".bars .waiting"))
+  for total in ["$604.87", "$247.98"] {
+    expect not lines.overlaps(tab.bounding_box(css(".minute .total", text: total)))
+  }
+}
