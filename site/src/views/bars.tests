@@ -38,3 +38,20 @@ test "neither line strikes through the newest totals as the page opens" {
     expect not lines.overlaps(tab.bounding_box(css(".minute .total", text: total)))
   }
 }
+
+// The outage leaves the watermark among older and taller bars, and then adds corrections to them.
+test "no line reaches any of a bar's labels, at any width, through an outage" {
+  set_time_limit(120s)
+  tab = open_paused()
+  tab.resize(each(340, 820, 1280), 900)
+  for minute in 0..10 {
+    if minute is 0 | 6 { tab.click("Mall connected") }
+    labels = tab.bounding_boxes(css(".minute span:not(.pile, .part)"))
+    expect labels.size >= 12
+    for lines in tab.bounding_boxes(css(".waiting")) {
+      expect not labels.any(label => label.overlaps(lines))
+    }
+
+    tab.click("Skip 1 min")
+  }
+}
