@@ -1,4 +1,5 @@
-.bars { height: 12.5rem; }
+/* The Now and Watermark lines stop above the highest place where a provisional total can be. */
+.bars { height: 12.5rem; --line-length: 0.8rem; }
 
 .minute {
   position: absolute;
@@ -13,8 +14,6 @@
   font-size: 0.78rem;
   line-height: 1.25;
   text-align: center;
-  /* The halo keeps a label readable while the watermark passes behind it. */
-  text-shadow: 1px 0 2px var(--card), -1px 0 2px var(--card), 0 1px 2px var(--card), 0 -1px 2px var(--card);
 }
 
 .minute:hover { background: color-mix(in srgb, var(--foreground) 4%, transparent); }
