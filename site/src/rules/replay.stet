@@ -38,9 +38,5 @@ pub proof fn replay_only_adds(earlier: [Event], later: [Event], policy: Policy) 
     after.ledger.finals.starts_with(before.ledger.finals)
   }
 
-  if later.size > earlier.size {
-    replay_only_adds(earlier, later[..later.size - 1], policy)
-  } else {
-    prove later == earlier
-  }
+  if later.size > earlier.size { replay_only_adds(earlier, later[..later.size - 1], policy) }
 }
