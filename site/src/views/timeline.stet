@@ -56,6 +56,8 @@ view Legend() {
       <li><i class="dot final"></i>"Counted in time"</li>
       <li><i class="dot late"></i>"Counted as a correction"</li>
       <li><i class="dot final copied"></i>"Its duplicate was dropped"</li>
+      <li><i class="traveling sale"></i>"A sale traveling on a line"</li>
+      <li><i class="traveling copy"></i>"A copy traveling on a line"</li>
       <li><i class="heartbeat"></i>"A store's heartbeat"</li>
       <li><i class="swatch unheard"></i>"No news from the store"</li>
     </ul>
