@@ -1,4 +1,5 @@
 // The answer to an analyst who asks why a minute's total changed.
+import ../rules/coverage { Coverage, lacks }
 import ../rules/sales { Store }
 import ../sim/day { Day, Fate, Receipt, cents_in }
 import ./format
@@ -34,7 +35,7 @@ pub fn Reason.text(self) -> Text {
 }
 
 // `missing_cents` is what was sold in the minute and still hasn't arrived.
-pub data Explanation { minute: Minute, reasons: List<Reason>, missing_cents: Int }
+pub data Explanation { minute: Minute, reasons: List<Reason>, missing_cents: Int, lacking: List<Store> }
 
 pub fn explain(day: Day, number: Size) -> Explanation {
   claim result.minute == minutes.summarize(day.pipeline, number)
@@ -45,6 +46,8 @@ pub fn explain(day: Day, number: Size) -> Explanation {
   // What's counted and what's missing add up to what the tills took.
   claim result.minute.cents + result.missing_cents
     == day.receipts.sum(it => if it.sale.minute() == number { it.sale.cents } else { 0 })
+
+  claim every store: Store { result.lacking.has(store) == lacks(day.pipeline, number, store) }
 
   var reasons = Map<(Store, Cause), Reason>(), missing_cents = 0
   receipts = day.receipts_between(60 * number, 60 * number + 60)
@@ -65,10 +68,12 @@ pub fn explain(day: Day, number: Size) -> Explanation {
     reason.cents += receipt.sale.cents
   }
 
+  covered = Coverage.of(day.pipeline)
   Explanation {
     minute: minutes.summarize(day.pipeline, number),
     reasons: reasons.values().sorted_by(reason => -reason.cents),
     missing_cents,
+    lacking: Store.all.filter(store => covered.minutes_lacking(store, number, number + 1) > 0),
   }
 }
 
@@ -76,8 +81,18 @@ spec fn cents_with(receipts: [Receipt], fate: Fate) -> Int {
   receipts.sum(it => if it.fate == fate { it.sale.cents } else { 0 })
 }
 
+pub fn Explanation.warning(self) -> Text? {
+  if @lacking.is_empty() { return none }
+
+  "It still lacks {format.names(@lacking.map(store => store.label))}, so expect more."
+}
+
 // A message to paste. It leaves out what's still missing, which a real pipeline wouldn't know.
 pub fn Explanation.reply(self) -> Text {
+  if @warning() is some(warning) { "{@history()}\n{warning}" } else { @history() }
+}
+
+fn Explanation.history(self) -> Text {
   (name, total) = (format.minute_name(@minute.number), format.dollars(@minute.cents))
   first = @minute.first else return "{name} stands at {total}, but is still provisional."
   opening = "{name} was called final at {format.clock(first.at)}, at {format.dollars(first.cents)}."

@@ -9,6 +9,7 @@ import ../session
 import ../sim/day { Day }
 import ./growth_chart { GrowthChart }
 import ./sales_list { SalesList }
+import ./warning { Warning }
 
 action copy_reply(reply: Text) {
   skip if running
@@ -54,6 +55,7 @@ pub view Inspector(day: Day, number: Size) {
     </header>
     <GrowthChart growth={Growth.of(day, number)} first={@answer.minute.first}/>
     <History answer={@answer}/>
+    if @answer.warning() is some(text) { <Warning>{text}</Warning> }
     if @answer.missing_cents > 0 {
       <p class="missing">
         "Another {format.dollars(@answer.missing_cents)} is still on its way, though the pipeline can't know that."

@@ -1,4 +1,4 @@
-import test_tabs { css }
+import test_tabs { BrowserTab, css }
 import ../page_helpers { open_paused, skip_minutes, text_of }
 
 with test_tabs
@@ -66,4 +66,32 @@ test "the keyboard can find out a single sale's time, price and fate" {
   tab.press_in("Earlier minute", "enter")
   tab.press_in(css("#inspector summary"), "enter")
   expect tab.is_visible("Airport: $21.15 at 09:16:58, counted as a correction")
+}
+
+fn pick(tab: BrowserTab, minute: Str) {
+  tab.type("Minute or state", minute)
+  tab.click(css("#totals td button", text: minute))
+}
+
+test "a final minute and its reply name a store that it lacks, until that store has caught up" {
+  tab = open_paused()
+  tab.click("Mall connected")
+  skip_minutes(tab, 10)
+  for name in ["09:23", "09:33"] {
+    pick(tab, name)
+    tab.click("Copy a reply for the analyst")
+    reply = tab.copied() else panic("nothing was copied")
+    expect reply.starts_with(name) and not reply.contains("lacks")
+    expect tab.count(css("#inspector .lacking")) == 0
+  }
+
+  pick(tab, "09:24")
+  expect text_of(tab, "#inspector .lacking") == "It still lacks Mall, so expect more."
+  tab.click("Copy a reply for the analyst")
+  expect tab.copied()?.ends_with("\nIt still lacks Mall, so expect more.") == true
+
+  tab.click("Mall connected")
+  expect tab.count(css("#inspector .lacking")) == 1
+  skip_minutes(tab, 1)
+  expect tab.count(css("#inspector .lacking")) == 0
 }
