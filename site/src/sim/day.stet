@@ -1,6 +1,7 @@
 // One trading day: the stores, their lines and the pipeline. Unlike the pipeline, a day knows of
 // every sale as soon as it's made, so the page can show what's still missing.
 import random { Rng }
+import ../rules/coverage { Coverage }
 import ../rules/ledger { Outcome, change_in }
 import ../rules/pipeline { Pipeline, continues }
 import ../rules/sales { Message, Sale, Seconds, Store }
@@ -29,6 +30,8 @@ pub data Receipt {
   copies_dropped: Int = 0,
 }
 
+pub fn Receipt.had_arrived(self, second: Int) -> Bool { @arrived_at is some(at) and at <= second }
+
 pub type Day {
   pub readonly minutes: Size,
   pub policy: Policy = usual_policy,
@@ -39,6 +42,8 @@ pub type Day {
   pub readonly receipts: List<Receipt> = [],
   pub readonly copies_dropped: Int = 0,
   pub readonly cents_on_the_way: Int = 0,
+  // The pipeline's coverage at each earlier second, which it doesn't remember itself.
+  past: List<Coverage> = [],
   resending_until: Seconds = 0,
   jammed_until: Seconds = 0,
   links: List<Link>,
@@ -183,6 +188,12 @@ pub fn Day.receipts_between(self, from: Int, to: Int) -> [Receipt] {
   found
 }
 
+pub fn Day.coverage_at(self, second: Seconds) -> Coverage {
+  require second <= @now()
+
+  if second == @now() { Coverage.of(@pipeline) } else { @past[second] }
+}
+
 // After closing time the stores stay connected, so that the day can end.
 pub fn Day.set_connection(edit self, store: Store, connection: Connection) {
   if @is_open() { @links[Int(store)].connection = connection }
@@ -255,6 +266,7 @@ fn Day.tick(edit self) {
         == Source { ..was, is_idle: was.is_idle or @now() - was.heard_at >= @policy.idle_after }
   }
 
+  @past.push(Coverage.of(@pipeline))
   @pipeline.tick(@policy)
   @what_if.tick()
   conditions = Conditions { duplicate_percent: @duplicate_percent, is_jammed: @is_jammed() }
