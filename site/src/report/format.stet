@@ -1,6 +1,6 @@
 // How times and money are written on the page.
 
-const opening_hour = 9
+pub const opening_hour = 9
 
 // Gives a minute's time of day.
 pub fn minute_name(minute: Int) -> Text {
