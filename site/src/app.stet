@@ -10,6 +10,7 @@ import ./views/figures { Figures }
 import ./views/guide { Guide }
 import ./views/inspector { Inspector }
 import ./views/minutes_table { MinutesTable }
+import ./views/report_panel { ReportPanel }
 import ./views/timeline { Timeline }
 import ./views/top_bar { TopBar }
 import ./views/tradeoff_chart { TradeoffChart }
@@ -35,7 +36,8 @@ view Page() {
       <TradeoffChart day={session.day}/>
       <Inspector day={session.day} number={session.inspected}/>
     </div>
-    // The keys make each table's search, order and page start over with the day.
+    // The keys make what's typed, and each table's order and page, start over with the day.
+    <ReportPanel key={session.seed} day={session.day}/>
     <div class="pair">
       <CorrectionsTable key={session.seed} day={session.day}/>
       <MinutesTable key={session.seed} day={session.day}/>

@@ -28,3 +28,12 @@ pub fn skip_minutes(tab: BrowserTab, count: Int) {
 pub fn text_of(tab: BrowserTab, selector: Str) -> Text { tab.texts(css(selector)).join(" | ") }
 
 pub fn shown_watermark(tab: BrowserTab) -> Text { text_of(tab, ".figures .watermark .figure") }
+
+pub fn read_at(tab: BrowserTab, time: Str) {
+  tab.type("Read at", time)
+  tab.press("enter")
+}
+
+pub fn report_rows(tab: BrowserTab) -> List<Text> {
+  tab.texts(css("#report td")).chunks(4).map(cells => cells.join(" | "))
+}

@@ -1,5 +1,6 @@
 // The page's state: the day that's being played, and how it's being played.
 import ./report/minutes
+import ./report/reading { Period }
 import ./rules/sales { Seconds, Store }
 import ./rules/watermark { Policy }
 import ./sim/incidents { Incident }
@@ -16,6 +17,8 @@ pub table Speed | factor: Int {
 pub var seed = opening.first_seed
 pub var day = opening.morning(@seed)
 pub var inspected = minutes.most_corrected(@day)
+pub var read_at = opening.read_at
+pub var picked = Period.whole_day
 pub var shows_guide = false
 pub var speed = Speed.brisk
 var is_paused = Window.matches_media("(prefers-reduced-motion: reduce)")
@@ -71,10 +74,16 @@ pub fn inspect(minute: Size) {
   Window.scroll_into_view("inspector")
 }
 
+pub fn set_read_at(second: Seconds) { @read_at = second }
+
+pub fn pick(period: Period) { @picked = period }
+
 pub fn show_guide(is_shown: Bool) { @shows_guide = is_shown }
 
 pub fn start_new_day() {
   @seed += 1
   @day = opening.morning(@seed)
   @inspected = minutes.most_corrected(@day)
+  @read_at = opening.read_at
+  @picked = :whole_day
 }

@@ -1,7 +1,11 @@
 // The page opens on a morning that's under way, so that there's a history to look at.
+import ../rules/sales { Seconds }
 import ./day { Day }
 
 pub const first_seed = 3
+
+// The analyst read her report at 09:19:00, during Harbor's outage.
+pub const read_at: Seconds = 19 * 60
 
 // Summit has had an outage that was within the idle limit, and Harbor one that wasn't.
 pub fn morning(seed: Int) -> Day {

@@ -1,0 +1,2 @@
+section { scroll-margin: 1rem; }
+hgroup p { color: var(--muted-foreground); }

@@ -1,0 +1,16 @@
+// The answer to an analyst who asks why her report has changed.
+import ../session
+import ../sim/day { Day }
+import ./report_table { ReportTable }
+import ./time_picker { TimePicker }
+
+pub view ReportPanel(day: Day) {
+  <section class="panel" id="report" aria-labelledby="report-title">
+    <hgroup>
+      <h2 id="report-title">"Why has the analyst's report changed?"</h2>
+      <p>"Say when she read it, and pick a row to see how its total got to where it is now."</p>
+    </hgroup>
+    <TimePicker now={day.now()}/>
+    <ReportTable day={day} read_at={session.read_at}/>
+  </section>
+}
