@@ -32,6 +32,8 @@ pub data Receipt {
 
 pub fn Receipt.had_arrived(self, second: Int) -> Bool { @arrived_at is some(at) and at <= second }
 
+pub fn Receipt.arrived_after(self, second: Int) -> Bool { @arrived_at is some(at) and at > second }
+
 pub type Day {
   pub readonly minutes: Size,
   pub policy: Policy = usual_policy,

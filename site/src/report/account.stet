@@ -1,0 +1,101 @@
+// How a row's total as read became its total now.
+import ../rules/sales { Seconds, Store }
+import ../sim/day { Day, Receipt }
+import ./explanation { Cause, cause_of }
+import ./format
+import ./reading { Period, Reading, Row }
+
+const minutes_offered = 3
+
+// Why a sale wasn't in the report when it was read.
+pub type Origin = correction(Store, Cause) | already_made | made_since
+
+pub data Line { key origin: Origin, sales: Int = 0, cents: Int = 0 }
+
+// What corrections have added to a minute that was final when it was read.
+pub data ChangedMinute { key number: Size, cents: Int }
+
+pub data Account { row: Row, lines: List<Line>, most_changed: List<ChangedMinute> }
+
+pub fn Account.of(day: Day, period: Period, read_at: Seconds) -> Account {
+  final_minutes = day.coverage_at(read_at).final_minutes
+  receipts = day.receipts_between(60 * period.start(), 60 * period.end(day.minutes))
+  Account {
+    row: Row.of(day, period, read_at),
+    lines: lines_for(receipts, read_at, final_minutes),
+    most_changed: most_changed(receipts, read_at, final_minutes),
+  }
+}
+
+fn origin_of(receipt: Receipt, read_at: Seconds, final_minutes: Size) -> Origin {
+  sale = receipt.sale
+  if sale.minute() < final_minutes { return :correction(sale.store, cause_of(receipt)) }
+
+  if sale.at <= read_at { :already_made } else { :made_since }
+}
+
+fn lines_for(receipts: [Receipt], read_at: Seconds, final_minutes: Size) -> List<Line> {
+  var lines = Map<Origin, Line>()
+  for receipt in receipts {
+    if not receipt.arrived_after(read_at) { continue }
+
+    origin = origin_of(receipt, read_at, final_minutes)
+    edit line = lines.get_or_insert(origin, Line { origin })
+    line.sales += 1
+    line.cents += receipt.sale.cents
+  }
+
+  lines.values().sorted_by(line => line.rank())
+}
+
+fn Line.rank(self) -> (Int, Int, Text, Bool) {
+  match @origin {
+    :correction(store, cause) => (1, -@cents, store.label, cause != :outage)
+    :already_made => (2, 0, "", false)
+    :made_since => (3, 0, "", false)
+  }
+}
+
+fn most_changed(receipts: [Receipt], read_at: Seconds, final_minutes: Size) -> List<ChangedMinute> {
+  var minutes = Map<Size, ChangedMinute>()
+  for receipt in receipts {
+    number = receipt.sale.minute()
+    if number < final_minutes and receipt.arrived_after(read_at) {
+      minutes.get_or_insert(number, ChangedMinute { number, cents: 0 }).cents += receipt.sale.cents
+    }
+  }
+
+  var changed = minutes.values().sorted_by(minute => (-minute.cents, minute.number))
+  changed.truncate(minutes_offered)
+  changed
+}
+
+pub fn Line.text(self) -> Text {
+  sales = @sales.with_noun("sale", "sales")
+  match @origin {
+    :correction(store, cause) => "{sales} from {store.label}, {cause.phrase}, in final minutes"
+    :already_made => "{sales} already made, in minutes that were provisional"
+    :made_since => "{sales} made since"
+  }
+}
+
+// A message to paste.
+pub fn Account.reply(self) -> Text {
+  (as_read, now) = (@row.as_read, @row.now)
+  var parts: List<Text> = ["{@row.period.name()}, as read at {summary(as_read, "lacked")}"]
+  for line in @lines { parts.push("+{format.dollars(line.cents)}: {line.text()}") }
+  if @lines.is_empty() { parts.push(unchanged) }
+  parts.push("Now, at {summary(now, "lacks")}")
+  if not now.gaps.is_empty() { parts.push("So expect more, even in its final minutes.") }
+  parts.join("\n")
+}
+
+pub const unchanged = "Nothing has changed in its total since it was read."
+
+fn summary(reading: Reading, lack: Str) -> Text {
+  text = "{format.clock(reading.at)}: {format.dollars(reading.cents)}, {reading.state.label}."
+  if reading.gaps.is_empty() { return text }
+
+  gaps = reading.gaps.map(gap => gap.text())
+  "{text} It {lack} {format.names(gaps.map(gap => gap[..]))}."
+}
