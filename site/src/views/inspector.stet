@@ -1,25 +1,16 @@
 // The history of the chosen minute.
 import icons { Icon }
-import widgets/toasts
 import ../report/explanation { Explanation, explain }
 import ../report/format
 import ../report/growth { Growth }
 import ../report/minutes { Minute }
 import ../session
 import ../sim/day { Day }
+import ./entries { Entries, Entry }
 import ./growth_chart { GrowthChart }
+import ./reply_button { ReplyButton }
 import ./sales_list { SalesList }
 import ./warning { Warning }
-
-action copy_reply(reply: Text) {
-  skip if running
-
-  if await Clipboard.write(reply) {
-    toasts.show("The reply is on your clipboard.", kind: :success)
-  } else {
-    toasts.show("This browser wouldn't copy it.", kind: :error)
-  }
-}
 
 fn question(minute: Minute) -> Text {
   name = format.minute_name(minute.number)
@@ -64,15 +55,13 @@ pub view Inspector(day: Day, number: Size) {
     <SalesList day={day} minute={number}/>
     <footer>
       <small>"Pick any bar, or a minute in the tables."</small>
-      <button on.click={copy_reply(@answer.reply())}>
-        <Icon name={icons.clipboard}/>"Copy a reply for the analyst"
-      </button>
+      <ReplyButton reply={@answer.reply()}>"Copy a reply for the analyst"</ReplyButton>
     </footer>
   </section>
 }
 
 view History(answer: Explanation) {
-  <ol>
+  <Entries>
     if answer.minute.first is some(first) {
       <Entry class="final" amount={format.dollars(first.cents)}>
         "Called final at {format.clock(first.at)}"
@@ -91,9 +80,5 @@ view History(answer: Explanation) {
         "Final when the watermark reaches"
       </Entry>
     }
-  </ol>
-}
-
-view Entry(amount: Str, children: view(), ...li) {
-  <li ...><span>children()</span>" "<b>{amount}</b></li>
+  </Entries>
 }
