@@ -74,6 +74,12 @@ pub fn inspect(minute: Size) {
   Window.scroll_into_view("inspector")
 }
 
+// The keyboard goes there too.
+pub fn go_to_minute(minute: Size) {
+  inspect(minute)
+  Window.focus("inspector")
+}
+
 pub fn set_read_at(second: Seconds) { @read_at = second }
 
 pub fn pick(period: Period) { @picked = period }

@@ -79,23 +79,19 @@ pub fn Line.text(self) -> Text {
   }
 }
 
-// A message to paste.
-pub fn Account.reply(self) -> Text {
-  (as_read, now) = (@row.as_read, @row.now)
-  var parts: List<Text> = ["{@row.period.name()}, as read at {summary(as_read, "lacked")}"]
-  for line in @lines { parts.push("+{format.dollars(line.cents)}: {line.text()}") }
-  if @lines.is_empty() { parts.push(unchanged) }
-  parts.push("Now, at {summary(now, "lacks")}")
-  if not now.gaps.is_empty() { parts.push("So expect more, even in its final minutes.") }
-  parts.join("\n")
-}
-
 pub const unchanged = "Nothing has changed in its total since it was read."
 
-fn summary(reading: Reading, lack: Str) -> Text {
-  text = "{format.clock(reading.at)}: {format.dollars(reading.cents)}, {reading.state.label}."
-  if reading.gaps.is_empty() { return text }
+pub fn Account.warning(self) -> Text? { "It lacks {try @row.now.lacking()}, so expect more." }
 
-  gaps = reading.gaps.map(gap => gap.text())
-  "{text} It {lack} {format.names(gaps.map(gap => gap[..]))}."
+// A message to paste.
+pub fn Account.reply(self) -> Text {
+  var text = "{@row.period.name()}, as read at {summary(@row.as_read)}"
+  if @row.as_read.lacking() is some(stores) { text += " It lacked {stores}." }
+  for line in @lines { text += "\n+{format.dollars(line.cents)}: {line.text()}" }
+  if @lines.is_empty() { text += "\n{unchanged}" }
+  "{text}\nNow, at {summary(@row.now)} {@warning() else "No final minute lacks a store."}"
+}
+
+fn summary(total: Reading) -> Text {
+  "{format.clock(total.at)}: {format.dollars(total.cents)}, {total.state.label}."
 }

@@ -49,7 +49,7 @@ test "the ten o'clock hour has changed since noon by Harbor's outage alone" {
   expect Account.of(day, :hour(1), noon).reply() == """
     10:00 hour, as read at 12:00:00: $29,168.77, Final. It lacked Harbor for 60 minutes.
     +$8,996.06: 317 sales from Harbor, held up by an outage, in final minutes
-    Now, at {format.clock(day.now())}: $38,164.83, Final.
+    Now, at {format.clock(day.now())}: $38,164.83, Final. No final minute lacks a store.
     """
   expect lines_at(day, noon, period: :hour(3))
     == [(:already_made, 38_35, 2), (:made_since, 38624_58, 1676)]

@@ -54,6 +54,13 @@ pub fn Reading.of(day: Day, period: Period, at: Seconds) -> Reading {
   }
 }
 
+pub fn Reading.lacking(self) -> Text? {
+  if @gaps.is_empty() { return none }
+
+  texts = @gaps.map(gap => gap.text())
+  format.names(texts.map(text => text[..]))
+}
+
 pub data Row { period: Period, as_read: Reading, now: Reading }
 
 pub fn Row.of(day: Day, period: Period, read_at: Seconds) -> Row {

@@ -24,7 +24,7 @@ fn question(minute: Minute) -> Text {
 pub view Inspector(day: Day, number: Size) {
   live answer = explain(day, number)
 
-  <section class="panel" id="inspector" aria-labelledby="question">
+  <section class="panel" id="inspector" tabindex="-1" aria-labelledby="question">
     <header>
       <h2 id="question">{question(@answer.minute)}</h2>
       <button
