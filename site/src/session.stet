@@ -82,7 +82,10 @@ pub fn go_to_minute(minute: Size) {
 
 pub fn set_read_at(second: Seconds) { @read_at = second }
 
-pub fn pick(period: Period) { @picked = period }
+pub fn pick(period: Period) {
+  @picked = period
+  Window.scroll_into_view("account")
+}
 
 pub fn show_guide(is_shown: Bool) { @shows_guide = is_shown }
 

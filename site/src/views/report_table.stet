@@ -37,11 +37,7 @@ pub view ReportTable(day: Day, read_at: Seconds) {
         </button>
         "as_read" => <Total total={row.as_read}/>
         "now" => <Total total={row.now}/>
-        else => if row.change() > 0 {
-          <span class="gain">"+{format.dollars(row.change())}"</span>
-        } else {
-          "No change"
-        }
+        else => if row.change() > 0 { "+{format.dollars(row.change())}" } else { "No change" }
       }
     }
   </data_table.Table>

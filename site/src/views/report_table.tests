@@ -1,4 +1,4 @@
-import test_tabs { css }
+import test_tabs { becomes_true, css }
 import ../page_helpers { open_paused, read_at, report_rows, skip_minutes, text_of }
 
 with test_tabs
@@ -54,4 +54,20 @@ test "a day without Harbor is read at noon, and while Harbor was uploading" {
   tab.click("New day")
   expect tab.value("Read at") == "09:19:00" and report_rows(tab).size == 2
   expect text_of(tab, "#report [aria-current=true]") == "Whole day"
+}
+
+test "a full day's report fits each screen, and picking a row brings its account into view" {
+  set_time_limit(120s)
+  tab = open_paused()
+  for store in ["Airport", "Downtown", "Harbor", "Mall"] { tab.click("{store} connected") }
+  tab.click("End the day")
+  read_at(tab, "16:30")
+  for width in [340, 390, 720, 1280] {
+    tab.resize(width, 800)
+    tab.click("09:00 hour")
+    expect not tab.overflows_horizontally(css("html"))
+      and not tab.overflows_horizontally(css(".report"))
+    expect tab.bounding_boxes(css("#report td b")).all(total => total.height < 30.0)
+    expect becomes_true(2s, () => 0.0 <= tab.bounding_box(css("#account figure")).y < 700.0)
+  }
 }
