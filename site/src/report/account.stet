@@ -15,12 +15,20 @@ pub data Line { key origin: Origin, sales: Int = 0, cents: Int = 0 }
 // What corrections have added to a minute that was final when it was read.
 pub data ChangedMinute { key number: Size, cents: Int }
 
-pub data Account { row: Row, lines: List<Line>, most_changed: List<ChangedMinute> }
+pub data Account {
+  read_at: Seconds,
+  now: Seconds,
+  row: Row,
+  lines: List<Line>,
+  most_changed: List<ChangedMinute>,
+}
 
 pub fn Account.of(day: Day, period: Period, read_at: Seconds) -> Account {
   final_minutes = day.coverage_at(read_at).final_minutes
   receipts = day.receipts_between(60 * period.start(), 60 * period.end(day.minutes))
   Account {
+    read_at,
+    now: day.now(),
     row: Row.of(day, period, read_at),
     lines: lines_for(receipts, read_at, final_minutes),
     most_changed: most_changed(receipts, read_at, final_minutes),
@@ -56,11 +64,13 @@ fn Line.rank(self) -> (Int, Int, Text, Bool) {
   }
 }
 
+// The receipts are in order of time.
 fn most_changed(receipts: [Receipt], read_at: Seconds, final_minutes: Size) -> List<ChangedMinute> {
   var minutes = Map<Size, ChangedMinute>()
   for receipt in receipts {
     number = receipt.sale.minute()
-    if number < final_minutes and receipt.arrived_after(read_at) {
+    if number >= final_minutes { break }
+    if receipt.arrived_after(read_at) {
       minutes.get_or_insert(number, ChangedMinute { number, cents: 0 }).cents += receipt.sale.cents
     }
   }
@@ -85,13 +95,13 @@ pub fn Account.warning(self) -> Text? { "It lacks {try @row.now.lacking()}, so e
 
 // A message to paste.
 pub fn Account.reply(self) -> Text {
-  var text = "{@row.period.name()}, as read at {summary(@row.as_read)}"
+  var text = "{@row.period.name()}, as read at {summary(@read_at, @row.as_read)}"
   if @row.as_read.lacking() is some(stores) { text += " It lacked {stores}." }
   for line in @lines { text += "\n+{format.dollars(line.cents)}: {line.text()}" }
   if @lines.is_empty() { text += "\n{unchanged}" }
-  "{text}\nNow, at {summary(@row.now)} {@warning() else "No final minute lacks a store."}"
+  "{text}\nNow, at {summary(@now, @row.now)} {@warning() else "No final minute lacks a store."}"
 }
 
-fn summary(total: Reading) -> Text {
-  "{format.clock(total.at)}: {format.dollars(total.cents)}, {total.state.label}."
+fn summary(at: Seconds, total: Reading) -> Text {
+  "{format.clock(at)}: {format.dollars(total.cents)}, {total.state.label}."
 }

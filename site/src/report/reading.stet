@@ -32,17 +32,15 @@ pub fn Gap.text(self) -> Text {
   "{@store.label} for {@minutes.with_noun("minute", "minutes")}"
 }
 
-// How a period stood when the clock showed `at`.
-pub data Reading { at: Seconds, cents: Int, state: State, gaps: List<Gap> }
+pub data Reading { cents: Int, state: State, gaps: List<Gap> }
 
+// How a period stood when the clock showed `at`.
 pub fn Reading.of(day: Day, period: Period, at: Seconds) -> Reading {
   (start, end) = (period.start(), period.end(day.minutes))
   coverage = day.coverage_at(at)
   gaps = Store.all.map(store => Gap { store, minutes: coverage.minutes_lacking(store, start, end) })
-  receipts = day.receipts_between(60 * start, 60 * end)
   Reading {
-    at,
-    cents: receipts.sum(it => if it.had_arrived(at) { it.sale.cents } else { 0 }),
+    cents: total_at(day, start, end, at),
     state: if at < 60 * start {
       :not_begun
     } else if coverage.final_minutes < end {
@@ -52,6 +50,18 @@ pub fn Reading.of(day: Day, period: Period, at: Seconds) -> Reading {
     },
     gaps: gaps.filter(gap => gap.minutes > 0),
   }
+}
+
+// The ledger has only the present totals, so earlier ones take a pass over the sales.
+fn total_at(day: Day, start: Int, end: Int, at: Seconds) -> Int {
+  if at < day.now() {
+    receipts = day.receipts_between(60 * start, 60 * end)
+    return receipts.sum(it => if it.had_arrived(at) { it.sale.cents } else { 0 })
+  }
+
+  var cents = 0
+  for minute in start..end { cents += day.pipeline.ledger.total(minute) }
+  cents
 }
 
 pub fn Reading.lacking(self) -> Text? {

@@ -15,7 +15,6 @@ fn note_down(day: Day, start: Int, end: Int) -> Reading {
   if finals == minutes { state = :final }
   if day.now() < 60 * start { state = :not_begun }
   Reading {
-    at: day.now(),
     cents: minutes.sum(minute => ledger.total(minute)),
     state,
     gaps: gaps.filter(gap => gap.minutes > 0),
@@ -27,20 +26,19 @@ test "whatever happens later, a report as read is what was noted down at that se
   meddlings: List<Meddling>,
 ) {
   set_time_limit(120s)
-  var day = Day(seed, minutes: 63), notes = List<List<Reading>>()
+  var day = Day(seed, minutes: 63), notes = List<(Seconds, List<Reading>)>()
   day.run(57 * 60)
   for meddling in meddlings {
     meddle(edit day, meddling)
     for seconds in [0, 1, 30] {
       day.run(seconds)
-      notes.push([note_down(day, 0, 60), note_down(day, 60, 63), note_down(day, 0, 63)])
+      noted = [(0, 60), (60, 63), (0, 63)].map(((start, end)) => note_down(day, start, end))
+      notes.push((day.now(), noted))
     }
   }
 
   day.run_to_end()
-  for noted in notes {
-    expect rows(day, noted[0].at).map(row => row.as_read) == noted
-  }
+  for (second, noted) in notes { expect rows(day, second).map(row => row.as_read) == noted }
 }
 
 test "each second of the opening morning reads back as it was" {

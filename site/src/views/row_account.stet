@@ -18,13 +18,17 @@ pub view RowAccount(answer: Account) {
     <h3 id="account-title">"{answer.row.period.name()}, since it was read"</h3>
     <Picture answer={answer}/>
     <Entries>
-      <Total class="as-read" title="As read" total={answer.row.as_read}/>
+      <Total
+        class="as-read"
+        title="As read at {format.clock(answer.read_at)}"
+        total={answer.row.as_read}
+      />
       for line in answer.lines {
         <Entry class={tone(line.origin)} amount="+{format.dollars(line.cents)}">
           {line.text()}
         </Entry>
       }
-      <Total class="sum" title="Now," total={answer.row.now}/>
+      <Total class="sum" title="Now, at {format.clock(answer.now)}" total={answer.row.now}/>
     </Entries>
     if answer.lines.is_empty() { <p class="unchanged">{unchanged}</p> }
     if answer.warning() is some(text) { <Warning>{text}</Warning> }
@@ -36,9 +40,7 @@ pub view RowAccount(answer: Account) {
 }
 
 view Total(title: Str, total: Reading, ...li) {
-  <Entry amount={format.dollars(total.cents)} ...>
-    "{title} at {format.clock(total.at)} ({total.state.label})"
-  </Entry>
+  <Entry amount={format.dollars(total.cents)} ...>"{title} ({total.state.label})"</Entry>
 }
 
 // A change is often a sliver of the total, so a second bar enlarges it, with a part for each line.
