@@ -50,7 +50,7 @@ test "a new day looks the same whatever was done to the one before" {
   (used, untouched) = (open_paused(), open_paused())
   for label in [
     "Mall connected", "Long outage", "Network jam", "1 min", "Skip 1 min", "Retry storm",
-    "Later minute",
+    "Later minute", "Read it now", "09:00 hour",
   ] {
     used.click(label)
   }
@@ -58,6 +58,7 @@ test "a new day looks the same whatever was done to the one before" {
   for field in [
     "Wait for stragglers",
     "Sales sent twice",
+    "Read at",
     "Minute, store or cause",
     "Minute or state",
   ] {

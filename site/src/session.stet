@@ -74,7 +74,12 @@ pub fn inspect(minute: Size) {
   Window.scroll_into_view("inspector")
 }
 
-// The keyboard goes there too.
+// These two take the keyboard there as well.
+pub fn go_to_report() {
+  Window.focus("report")
+  Window.scroll_to("report")
+}
+
 pub fn go_to_minute(minute: Size) {
   inspect(minute)
   Window.focus("inspector")

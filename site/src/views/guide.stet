@@ -44,6 +44,23 @@ pub view Guide(on.close) {
         "to come from a store or its line. A real pipeline would learn the part still to come only "
         "later."
       </dd>
+      <dt>"As read"</dt>
+      <dd>
+        "In the analyst's report, what the pipeline had at the second when she read it, provisional "
+        "minutes included. An hour, or the day, is Final when all its minutes are."
+      </dd>
+      <dt>"Warning"</dt>
+      <dd>
+        "A final minute lacks a store while that store's newest timestamp is earlier than the "
+        "minute's end, even if it's back and uploading. A straggler can still correct a row that "
+        "has no warning."
+      </dd>
+      <dt>"Account"</dt>
+      <dd>
+        "Pick a row of the report to see what has arrived since it was read: corrections to minutes "
+        "that were final, sales already made in minutes that were provisional, and sales made "
+        "since. Copy it as a reply to the analyst."
+      </dd>
     </dl>
     <shortcuts.Sheet class="keys" commands={commands.all()}/>
   </Dialog>

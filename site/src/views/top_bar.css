@@ -7,7 +7,7 @@
 }
 
 h1 { margin: 0; font-size: 1.5rem; letter-spacing: -0.02em; }
-hgroup p { margin: 0; color: var(--muted-foreground); }
+hgroup p { max-width: 25rem; margin: 0; color: var(--muted-foreground); }
 .row { --gap: 0.4rem; }
 .clock { margin-inline-end: 0.5rem; font: 600 1.45rem var(--font-clock); }
 .play { min-width: 5.75rem; }

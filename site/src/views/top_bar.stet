@@ -7,7 +7,10 @@ pub view TopBar() {
   <header class="top-bar">
     <hgroup>
       <h1>"Late Data Monitor"</h1>
-      <p>"When is a minute's total final, and why did it change afterward?"</p>
+      <p>
+        "When is a minute's total final, and why did it change afterward? "
+        <button class="link" on.click={session.go_to_report()}>"Explain an analyst's report"<Icon name={icons.arrow_down}/></button>
+      </p>
     </hgroup>
     <div class="row">
       <span class="clock" role="timer" aria-label="Simulated time">
