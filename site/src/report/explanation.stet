@@ -35,7 +35,12 @@ pub fn Reason.text(self) -> Text {
 }
 
 // `missing_cents` is what was sold in the minute and still hasn't arrived.
-pub data Explanation { minute: Minute, reasons: List<Reason>, missing_cents: Int, lacking: List<Store> }
+pub data Explanation {
+  minute: Minute,
+  reasons: List<Reason>,
+  missing_cents: Int,
+  lacking: List<Store>,
+}
 
 pub fn explain(day: Day, number: Size) -> Explanation {
   claim result.minute == minutes.summarize(day.pipeline, number)
@@ -47,7 +52,9 @@ pub fn explain(day: Day, number: Size) -> Explanation {
   claim result.minute.cents + result.missing_cents
     == day.receipts.sum(it => if it.sale.minute() == number { it.sale.cents } else { 0 })
 
-  claim every store: Store { result.lacking.has(store) == lacks(day.pipeline, number, store) }
+  claim every store: Store {
+    result.lacking.has(store) == lacks(day.pipeline, number, store)
+  }
 
   var reasons = Map<(Store, Cause), Reason>(), missing_cents = 0
   receipts = day.receipts_between(60 * number, 60 * number + 60)

@@ -1,6 +1,8 @@
 // The analyst's report: what an hour or the whole day stood at, at any second so far.
+import ../rules/coverage { lacks }
+import ../rules/pipeline { Pipeline }
 import ../rules/sales { Seconds, Store }
-import ../sim/day { Day }
+import ../sim/day { Day, Receipt, counted_in }
 import ./format
 
 // Hours are numbered from 0, as minutes are.
@@ -34,8 +36,26 @@ pub fn Gap.text(self) -> Text {
 
 pub data Reading { cents: Int, state: State, gaps: List<Gap> }
 
+// What a reading of the minutes `start..end` means, in terms of the pipeline at that second.
+pub spec fn Reading.describes(self, then: Pipeline, start: Int, end: Int) -> Bool {
+  @cents == range_list(start, end).sum(minute => then.ledger.total(minute))
+    and (@state == :not_begun) == (then.now() < 60 * start)
+    and (@state == :final) == (@state != :not_begun and end <= then.ledger.finals.size)
+    and every gap: Gap {
+      @gaps.has(gap)
+        == (gap.minutes > 0
+          and gap.minutes == range_list(start, end).count(it => lacks(then, it, gap.store)))
+    }
+}
+
 // How a period stood when the clock showed `at`.
 pub fn Reading.of(day: Day, period: Period, at: Seconds) -> Reading {
+  claim every then: Pipeline {
+    if day.recalls(then) and then.now() == at {
+      result.describes(then, period.start(), period.end(day.minutes))
+    }
+  }
+
   (start, end) = (period.start(), period.end(day.minutes))
   coverage = day.coverage_at(at)
   gaps = Store.all.map(store => Gap { store, minutes: coverage.minutes_lacking(store, start, end) })
@@ -54,14 +74,48 @@ pub fn Reading.of(day: Day, period: Period, at: Seconds) -> Reading {
 
 // The ledger has only the present totals, so earlier ones take a pass over the sales.
 fn total_at(day: Day, start: Int, end: Int, at: Seconds) -> Int {
+  claim result == counted_between(day.receipts, start, end, at)
+  claim every then: Pipeline {
+    if day.recalls(then) and then.now() == at {
+      result == range_list(start, end).sum(minute => then.ledger.total(minute))
+    }
+  } by {
+    if day.recalls(then) and then.now() == at { minutes_add_up(day, then, start, end) }
+  }
+
   if at < day.now() {
     receipts = day.receipts_between(60 * start, 60 * end)
     return receipts.sum(it => if it.had_arrived(at) { it.sale.cents } else { 0 })
   }
 
   var cents = 0
-  for minute in start..end { cents += day.pipeline.ledger.total(minute) }
+  for minute in start..end {
+    invariant cents == counted_between(day.receipts, start, minute, at)
+
+    cents += day.pipeline.ledger.total(minute)
+  }
+
   cents
+}
+
+pub spec fn counted_between(receipts: [Receipt], start: Int, end: Int, second: Seconds) -> Int {
+  receipts.sum(it => if start <= it.sale.minute() < end and it.had_arrived(second) {
+    it.sale.cents
+  } else {
+    0
+  })
+}
+
+proof fn minutes_add_up(day: Day, then: Pipeline, start: Int, end: Int) {
+  require day.recalls(then)
+  decreases max(end - start, 0)
+  claim range_list(start, end).sum(minute => then.ledger.total(minute))
+    == counted_between(day.receipts, start, end, then.now())
+
+  if start < end {
+    minutes_add_up(day, then, start, end - 1)
+    prove then.ledger.total(end - 1) == counted_in(day.receipts, end - 1, then.now())
+  }
 }
 
 pub fn Reading.lacking(self) -> Text? {
@@ -73,7 +127,17 @@ pub fn Reading.lacking(self) -> Text? {
 
 pub data Row { period: Period, as_read: Reading, now: Reading }
 
+// The row has what the pipeline had at `read_at`, and what it has now.
+pub spec fn Row.describes(self, day: Day, read_at: Int) -> Bool {
+  (start, end) = (@period.start(), @period.end(day.minutes))
+  @now.describes(day.pipeline, start, end) and every then: Pipeline {
+    if day.recalls(then) and then.now() == read_at { @as_read.describes(then, start, end) }
+  }
+}
+
 pub fn Row.of(day: Day, period: Period, read_at: Seconds) -> Row {
+  claim result.period == period and result.describes(day, read_at)
+
   Row { period, as_read: Reading.of(day, period, read_at), now: Reading.of(day, period, day.now()) }
 }
 
@@ -81,6 +145,8 @@ pub fn Row.change(self) -> Int { @now.cents - @as_read.cents }
 
 // Each hour that has begun, and then the whole day.
 pub fn rows(day: Day, read_at: Seconds) -> List<Row> {
+  claim every row in result { row.describes(day, read_at) }
+
   hours = List.filled_by(day.minutes_begun().ceil_div(60), it => Row.of(day, :hour(it), read_at))
   hours + [Row.of(day, :whole_day, read_at)]
 }

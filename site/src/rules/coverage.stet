@@ -29,5 +29,23 @@ pub fn Coverage.of(pipeline: Pipeline) -> Coverage {
 
 // How many of the minutes `from..to` lack the store.
 pub fn Coverage.minutes_lacking(self, store: Store, from: Int, to: Int) -> Int {
+  claim every pipeline: Pipeline {
+    if @describes(pipeline) {
+      result == range_list(from, to).count(it => lacks(pipeline, it, store))
+    }
+  } by {
+    lacking_minutes_are_a_run(pipeline, store, from, to)
+  }
+
   max(min(to, @final_minutes) - max(from, @latest[Int(store)] / 60), 0)
+}
+
+proof fn lacking_minutes_are_a_run(pipeline: Pipeline, store: Store, from: Int, to: Int) {
+  decreases max(to - from, 0)
+  claim range_list(from, to).count(it => lacks(pipeline, it, store)) == max(
+    min(to, pipeline.ledger.finals.size) - max(from, pipeline.watermark.source(store).latest / 60),
+    0,
+  )
+
+  if from < to { lacking_minutes_are_a_run(pipeline, store, from, to - 1) }
 }

@@ -87,6 +87,24 @@ pub type Day {
   }
   // The other policies are scored on the very seconds and messages that the pipeline has had.
   claim @what_if.history == @pipeline.history and @what_if.minutes == @minutes
+  // It has a record of each earlier second, and knows when each counted sale arrived.
+  claim @past.size == @pipeline.watermark.now
+  claim every receipt in @receipts {
+    if receipt.arrived_at is some(at) {
+      receipt.fate != :on_the_way and at <= @pipeline.watermark.now
+    } else {
+      receipt.fate == :on_the_way
+    }
+  }
+  // No arrival is backdated, and nothing changes what it recalls of a second that it has shown.
+  claim every method { keeps_arrivals(old @receipts, @receipts, old @past.size) }
+  claim every pub method {
+    every then: Pipeline {
+      if is_on_record(then, old @pipeline, old @past, old @receipts) {
+        is_on_record(then, @pipeline, @past, @receipts)
+      }
+    }
+  }
   // Whatever is done to a day, its watermark doesn't move backward, and what was reported stays.
   claim every method { @pipeline.follows(old @pipeline) }
   // Nor is its past changed: events are only added, and no sale goes into a minute that has ended.
@@ -108,6 +126,44 @@ pub spec fn Day.follows(self, earlier: Day) -> Bool {
     and @minutes == earlier.minutes
     and continues(@pipeline.history, earlier.pipeline.history)
     and keeps_takings(earlier.receipts, @receipts, earlier.pipeline.watermark.now)
+}
+
+// The day's records of the second `then.now()` have the totals and the coverage of that pipeline.
+pub spec fn Day.recalls(self, then: Pipeline) -> Bool {
+  is_on_record(then, @pipeline, @past, @receipts)
+}
+
+// Every method keeps what's recalled, so a day recalls each pipeline that it has ever shown.
+pub proof fn recalls_the_present(day: Day) { claim day.recalls(day.pipeline) }
+
+spec fn is_on_record(
+  then: Pipeline,
+  present: Pipeline,
+  past: [Coverage],
+  receipts: [Receipt],
+) -> Bool {
+  second = then.watermark.now
+  if second >= past.size { return identical(then, present) }
+
+  past[second].describes(then) and every minute: Int {
+    then.ledger.total(minute) == counted_in(receipts, minute, second)
+  }
+}
+
+pub spec fn counted_in(receipts: [Receipt], minute: Int, second: Int) -> Int {
+  receipts.sum(it => if it.sale.minute() == minute and it.arrived_at is some(at) and at <= second {
+    it.sale.cents
+  } else {
+    0
+  })
+}
+
+spec fn keeps_arrivals(before: [Receipt], after: [Receipt], until: Int) -> Bool {
+  every second in 0..until {
+    every minute: Int {
+      counted_in(after, minute, second) == counted_in(before, minute, second)
+    }
+  }
 }
 
 spec fn keeps_takings(before: [Receipt], after: [Receipt], until: Int) -> Bool {
@@ -192,6 +248,9 @@ pub fn Day.receipts_between(self, from: Int, to: Int) -> [Receipt] {
 
 pub fn Day.coverage_at(self, second: Seconds) -> Coverage {
   require second <= @now()
+  claim every then: Pipeline {
+    if @recalls(then) and then.now() == second { result.describes(then) }
+  }
 
   if second == @now() { Coverage.of(@pipeline) } else { @past[second] }
 }
@@ -260,6 +319,11 @@ fn Day.tick(edit self) {
   claim @kept_offline_stores_silent(old self)
   claim if is_none_lost(old @receipts, old @links, []) { is_none_lost(@receipts, @links, []) }
 
+  // What arrives in it doesn't count for the second that has ended.
+  claim every then: Pipeline {
+    if (old self).recalls(then) { @recalls(then) }
+  }
+
   // A store that isn't heard in it is declared idle by the day's own limit.
   claim every store: Store {
     (was, source) = ((old @pipeline.watermark).source(store), @pipeline.watermark.source(store))
@@ -268,11 +332,19 @@ fn Day.tick(edit self) {
         == Source { ..was, is_idle: was.is_idle or @now() - was.heard_at >= @policy.idle_after }
   }
 
+  prove every minute: Int {
+    @pipeline.ledger.total(minute) == counted_in(@receipts, minute, @past.size)
+  }
+
   @past.push(Coverage.of(@pipeline))
   @pipeline.tick(@policy)
   @what_if.tick()
   conditions = Conditions { duplicate_percent: @duplicate_percent, is_jammed: @is_jammed() }
-  for store in Store.all { @run_store(store, conditions) }
+  for store in Store.all {
+    invariant keeps_arrivals(old @receipts, @receipts, @past.size)
+
+    @run_store(store, conditions)
+  }
 }
 
 fn Day.run_store(edit self, store: Store, conditions: Conditions) {

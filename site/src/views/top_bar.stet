@@ -9,7 +9,9 @@ pub view TopBar() {
       <h1>"Late Data Monitor"</h1>
       <p>
         "When is a minute's total final, and why did it change afterward? "
-        <button class="link" on.click={session.go_to_report()}>"Explain an analyst's report"<Icon name={icons.arrow_down}/></button>
+        <button class="link" on.click={session.go_to_report()}>
+          "Explain an analyst's report"<Icon name={icons.arrow_down}/>
+        </button>
       </p>
     </hgroup>
     <div class="row">
