@@ -3,7 +3,7 @@ import ../rules/sales { Seconds, Store }
 import ../sim/day { Day, Receipt }
 import ./explanation { Cause, cause_of }
 import ./format
-import ./reading { Period, Reading, Row }
+import ./reading { Period, Reading, Row, counted_between }
 
 const minutes_offered = 3
 
@@ -24,8 +24,31 @@ pub data Account {
 }
 
 pub fn Account.of(day: Day, period: Period, read_at: Seconds) -> Account {
+  claim result.row.period == period and result.row.describes(day, read_at)
+
+  // The total as read plus the lines is the total now, to the cent.
+  claim result.row.as_read.cents + result.lines.sum(line => line.cents) == result.row.now.cents
+
+  // The lines count as many sales as have arrived for the row since, and none of them is empty.
+  claim result.lines.sum(line => line.sales) == day.receipts.count(
+    it => period.start() <= it.sale.minute() < period.end(day.minutes)
+      and it.arrived_at is some(at)
+      and at > read_at
+  )
+  claim every line in result.lines { line.sales > 0 and line.cents > 0 }
+
   final_minutes = day.coverage_at(read_at).final_minutes
-  receipts = day.receipts_between(60 * period.start(), 60 * period.end(day.minutes))
+  (start, end) = (period.start(), period.end(day.minutes))
+  receipts = day.receipts_between(60 * start, 60 * end)
+  prove cents_after(receipts, read_at)
+    == day.receipts.sum(it => if start <= it.sale.minute() < end and it.arrived_after(read_at) {
+      it.sale.cents
+    } else {
+      0
+    })
+
+  prove counted_between(day.receipts, start, end, read_at) + cents_after(receipts, read_at)
+    == counted_between(day.receipts, start, end, day.now())
   Account {
     read_at,
     now: day.now(),
@@ -43,8 +66,17 @@ fn origin_of(receipt: Receipt, read_at: Seconds, final_minutes: Size) -> Origin 
 }
 
 fn lines_for(receipts: [Receipt], read_at: Seconds, final_minutes: Size) -> List<Line> {
+  claim result.sum(line => line.cents) == cents_after(receipts, read_at)
+  claim result.sum(line => line.sales) == receipts.count(it => it.arrived_after(read_at))
+  claim every line in result { line.sales > 0 and line.cents > 0 }
+
   var lines = Map<Origin, Line>()
-  for receipt in receipts {
+  for index, receipt in receipts {
+    invariant lines.values().sum(line => line.cents) == cents_after(receipts[..index], read_at)
+    invariant lines.values().sum(line => line.sales)
+      == receipts[..index].count(it => it.arrived_after(read_at))
+    invariant every _, line in lines { line.sales > 0 and line.cents > 0 }
+
     if not receipt.arrived_after(read_at) { continue }
 
     origin = origin_of(receipt, read_at, final_minutes)
@@ -54,6 +86,10 @@ fn lines_for(receipts: [Receipt], read_at: Seconds, final_minutes: Size) -> List
   }
 
   lines.values().sorted_by(line => line.rank())
+}
+
+spec fn cents_after(receipts: [Receipt], second: Seconds) -> Int {
+  receipts.sum(it => if it.arrived_after(second) { it.sale.cents } else { 0 })
 }
 
 fn Line.rank(self) -> (Int, Int, Text, Bool) {

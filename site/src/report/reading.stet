@@ -146,7 +146,24 @@ pub fn Row.change(self) -> Int { @now.cents - @as_read.cents }
 // Each hour that has begun, and then the whole day.
 pub fn rows(day: Day, read_at: Seconds) -> List<Row> {
   claim every row in result { row.describes(day, read_at) }
+  claim result.size - 1 == min(day.now() / 3600 + 1, (day.minutes + 59) / 60)
+  claim every hour in 0..result.size - 1 { result[hour].period == :hour(hour) }
 
-  hours = List.filled_by(day.minutes_begun().ceil_div(60), it => Row.of(day, :hour(it), read_at))
+  // The hours add up to the day.
+  claim result.last() is some(whole)
+    and whole.period == :whole_day
+    and result[..result.size - 1].sum(it => it.as_read.cents) == whole.as_read.cents
+    and result[..result.size - 1].sum(it => it.now.cents) == whole.now.cents
+
+  var hours = List<Row>()
+  for hour in 0..day.minutes_begun().ceil_div(60) {
+    invariant hours.sum(it => it.as_read.cents)
+      == counted_between(day.receipts, 0, 60 * hour, read_at)
+    invariant hours.sum(it => it.now.cents)
+      == counted_between(day.receipts, 0, 60 * hour, day.now())
+
+    hours.push(Row.of(day, :hour(hour), read_at))
+  }
+
   hours + [Row.of(day, :whole_day, read_at)]
 }
