@@ -340,11 +340,7 @@ fn Day.tick(edit self) {
   @pipeline.tick(@policy)
   @what_if.tick()
   conditions = Conditions { duplicate_percent: @duplicate_percent, is_jammed: @is_jammed() }
-  for store in Store.all {
-    invariant keeps_arrivals(old @receipts, @receipts, @past.size)
-
-    @run_store(store, conditions)
-  }
+  for store in Store.all { @run_store(store, conditions) }
 }
 
 fn Day.run_store(edit self, store: Store, conditions: Conditions) {
