@@ -75,6 +75,12 @@ pub fn explain(day: Day, number: Size) -> Explanation {
     reason.cents += receipt.sale.cents
   }
 
+  // Each sale has one of the three fates.
+  prove day.receipts.sum(it => if it.sale.minute() == number { it.sale.cents } else { 0 })
+    == cents_in(day.receipts, number, :on_the_way)
+      + cents_in(day.receipts, number, :on_time)
+      + cents_in(day.receipts, number, :late)
+
   covered = Coverage.of(day.pipeline)
   Explanation {
     minute: minutes.summarize(day.pipeline, number),
