@@ -60,7 +60,7 @@ test "the axis, the dots and the guide don't call the whole shortfall corrected"
   expect tab.name_of(css(".series-0 .choice:first-of-type"))
     == "Wait 0 s, idle after 1 min: final after 16 s, 10.90% short, with $62.97 still to come"
   tab.click("How it works")
-  expect text_of(tab, ".terms dd:last-child")
+  expect text_of(tab, ".terms dd:nth-of-type(7)")
     .ends_with("A real pipeline would learn the part still to come only later.")
 }
 
