@@ -1,8 +1,9 @@
 // The books: each minute's total, what it was when it was called final, and every change since.
 import ./sales { Sale, Seconds }
 
-// A minute's total as it was first called final, and when that was.
-pub data Final { cents: Int, at: Seconds }
+// A minute's total as it was first called final, and when that was. It's `by_hand` if it would
+// otherwise have stayed provisional in that second.
+pub data Final { cents: Int, at: Seconds, by_hand: Bool = false }
 
 // A late sale took its minute's final total from `before` to `after`.
 pub data Correction { sale: Sale, at: Seconds, before: Int, after: Int }
@@ -98,9 +99,9 @@ pub fn Ledger.record(edit self, sale: Sale, now: Seconds) -> Outcome {
 }
 
 // Calls the oldest provisional minute final, at the total that it has now.
-pub fn Ledger.finalize_next(edit self, now: Seconds) {
-  claim @finals == old @finals + [Final { cents: @total(old @finals.size), at: now }]
+pub fn Ledger.finalize_next(edit self, now: Seconds, by_hand: Bool = false) {
+  claim @finals == old @finals + [Final { cents: @total(old @finals.size), at: now, by_hand }]
   claim identical(self, Ledger { ..old self, finals: @finals })
 
-  @finals.push(Final { cents: @total(@finals.size), at: now })
+  @finals.push(Final { cents: @total(@finals.size), at: now, by_hand })
 }

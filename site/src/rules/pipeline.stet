@@ -1,5 +1,6 @@
 // The pipeline joins the watermark to the ledger. Other files can change it only by giving it a
-// message or letting a second pass, so the claims here cover all that the page can do to it.
+// message, letting a second pass or calling a minute final, so the claims here cover all that the
+// page can do to it.
 import ./ledger { Correction, Final, Ledger, Outcome }
 import ./sales { Message, Sale, Seconds, Store }
 import ./watermark { Policy, Source, Watermark }
@@ -9,7 +10,7 @@ pub type Event = second | arrival(Message)
 pub type Pipeline {
   pub readonly watermark: Watermark,
   pub readonly ledger: Ledger,
-  // All that has happened to it, in order. Only proofs have this, so it costs the page nothing.
+  // Its seconds and messages, in order. Only proofs have this, so it costs the page nothing.
   pub readonly history: ProofOnly<List<Event>> = proof_only([]),
 }
   // The sales that are counted are just those that have arrived.
@@ -160,5 +161,45 @@ pub fn Pipeline.tick(edit self, policy: Policy) {
     }
 
     @ledger.finalize_next(@watermark.now)
+  }
+}
+
+// Calls a minute final by hand, along with any before it, if only the wait keeps it provisional.
+pub fn Pipeline.call_final(edit self, minute: Size) {
+  spec end = 60 * (minute + 1)
+  claim @watermark.time
+    == if (old @watermark).is_clear_to(end) {
+      max(old @watermark.time, end)
+    } else {
+      old @watermark.time
+    }
+
+  // It overrides no store, and calls neither a later minute nor one that's still going on.
+  claim every store: Store {
+    source = @watermark.source(store)
+    source.is_idle or @watermark.time <= max(old @watermark.time, source.latest)
+  }
+
+  claim @ledger.finals.size <= max(old @ledger.finals.size, minute + 1)
+  claim 60 * @ledger.finals.size <= @now()
+
+  claim every called in old @ledger.finals.size..@ledger.finals.size {
+    @ledger.finals[called] == Final { cents: @ledger.total(called), at: @now(), by_hand: true }
+  }
+
+  // It changes no total, and nothing else that's known.
+  claim every any_minute: Int { @ledger.total(any_minute) == (old @ledger).total(any_minute) }
+  claim @ledger.counted == old @ledger.counted and @ledger.corrections == old @ledger.corrections
+  claim @now() == old @now() and @history == old @history
+  claim every store: Store { @watermark.source(store) == (old @watermark).source(store) }
+
+  @watermark.skip_wait(60 * (minute + 1))
+  while @ledger.finals.size < @watermark.time / 60 {
+    invariant every called in old @ledger.finals.size..@ledger.finals.size {
+      @ledger.finals[called]
+        == Final { cents: @ledger.total(called), at: @watermark.now, by_hand: true }
+    }
+
+    @ledger.finalize_next(@watermark.now, by_hand: true)
   }
 }

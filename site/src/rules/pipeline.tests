@@ -50,8 +50,57 @@ test "a store that's uploading old sales holds the watermark at the newest of th
   expect pipeline.ledger.finals == [Final { cents: 5, at: 303 }, Final { cents: 5, at: 303 }]
 }
 
+test "a call by hand takes the watermark to that minute's end, and later sales are corrections" {
+  var pipeline = Pipeline()
+  pass(edit pipeline, 200)
+  hear_from_all(edit pipeline, 200)
+  _ = pipeline.receive(:sale(Sale { id: 1, store: :mall, at: 130, cents: 400 }))
+  pass(edit pipeline, 1, rules: Policy { ..policy, wait: 120 })
+  pipeline.call_final(2)
+  expect pipeline.watermark.time == 180
+  expect pipeline.ledger.finals == [
+    Final { cents: 0, at: 201 },
+    Final { cents: 0, at: 201, by_hand: true },
+    Final { cents: 400, at: 201, by_hand: true },
+  ]
+
+  expect pipeline.receive(:sale(Sale { id: 2, store: :mall, at: 179, cents: 5 })) == Outcome.late
+  expect pipeline.receive(:sale(Sale { id: 3, store: :mall, at: 180, cents: 5 })) == Outcome.on_time
+  pipeline.call_final(0)
+  expect pipeline.watermark.time == 180 and not pipeline.ledger.finals[0].by_hand
+}
+
+test "a call by hand does nothing until each store's timestamps reach the minute's end" {
+  var pipeline = Pipeline()
+  behind = Store.all[each(0..5)]
+  pass(edit pipeline, 125)
+  for store in Store.all {
+    _ = pipeline.receive(:heartbeat(store, if store == behind { 119 } else { 125 }))
+  }
+
+  pipeline.call_final(1)
+  expect pipeline.watermark.time == 0
+  _ = pipeline.receive(:heartbeat(behind, 120))
+  pipeline.call_final(1)
+  expect pipeline.watermark.time == 120
+}
+
+test "a call by hand does nothing when every store is idle" {
+  var pipeline = Pipeline()
+  pass(edit pipeline, 65)
+  hear_from_all(edit pipeline, 65)
+  pass(edit pipeline, 600)
+  pipeline.call_final(0)
+  expect pipeline.watermark.time == 55
+}
+
 type Small = Int where 0 <= it <= 11
-type Step = deliver(id: Small) | beat(Store) | pass(tens: Small, wait: Small, idle_after: Small)
+
+type Step =
+  | deliver(id: Small)
+  | beat(Store)
+  | pass(tens: Small, wait: Small, idle_after: Small)
+  | call(minute: Small)
 
 // There are only twelve sales, so that copies are common. Some arrive before they're stamped.
 fn sale_numbered(id: Int) -> Sale {
@@ -72,6 +121,7 @@ test "whatever arrives in whatever order, the corrections keep a reader's copy r
       :beat(store) => _ = pipeline.receive(:heartbeat(store, pipeline.now()))
       :pass(tens, wait, idle_after) =>
         pass(edit pipeline, tens * 10, rules: Policy { wait, idle_after: idle_after * 10 })
+      :call(minute) => pipeline.call_final(minute)
     }
 
     for first in pipeline.ledger.finals[readers_copy.size..] { readers_copy.push(first.cents) }

@@ -94,6 +94,22 @@ pub fn Watermark.tick(edit self, policy: Policy) {
   if @slowest() is some(store) { @time = max(@time, @source(store).latest - policy.wait) }
 }
 
+// Only the wait for stragglers can keep the watermark from `end`: no store holds it earlier, and
+// there's news to go by.
+pub spec fn Watermark.is_clear_to(self, end: Int) -> Bool {
+  (any store: Store { not @source(store).is_idle }) and every store: Store {
+    @source(store).is_idle or end <= @source(store).latest
+  }
+}
+
+// Goes to `end` without the wait. If anything else keeps it from there, it doesn't move at all.
+pub fn Watermark.skip_wait(edit self, end: Seconds) {
+  claim @time == if (old self).is_clear_to(end) { max(old @time, end) } else { old @time }
+  claim identical(self, Watermark { ..old self, time: @time })
+
+  if @slowest() is some(store) and end <= @source(store).latest { @time = max(@time, end) }
+}
+
 // Both have heard the same news, and `eager` doesn't wait at all.
 pub spec fn is_shifted(eager: Watermark, waiting: Watermark, wait: Int) -> Bool {
   waiting.now == eager.now
