@@ -148,7 +148,7 @@ test "whatever is done to a day, an error is how far the first reports fell shor
   while not played.is_over() {
     if played.now() % 90 == 0 and meddlings.get(played.now() / 90) is some(meddling) {
       meddle(edit played, meddling)
-      if meddling is not :set_policy(_, _) { meddle(edit replayed, meddling) }
+      if meddling is not (:set_policy(_, _) | :call_final(_)) { meddle(edit replayed, meddling) }
     }
 
     before = errors_of(played)

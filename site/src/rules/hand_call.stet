@@ -1,5 +1,4 @@
-// When a minute can be called final by hand. A call skips the wait for stragglers, and nothing
-// else.
+// When a minute can be called final by hand. A call skips only the wait for stragglers.
 import ./pipeline { Pipeline }
 import ./sales { Store }
 import ./watermark { Policy }

@@ -2,6 +2,7 @@
 // every sale as soon as it's made, so the page can show what's still missing.
 import random { Rng }
 import ../rules/coverage { Coverage }
+import ../rules/hand_call { obstacle }
 import ../rules/ledger { Outcome, change_in }
 import ../rules/pipeline { Pipeline, continues }
 import ../rules/sales { Message, Sale, Seconds, Store }
@@ -46,6 +47,8 @@ pub type Day {
   pub readonly cents_on_the_way: Int = 0,
   // The pipeline's coverage at each earlier second, which it doesn't remember itself.
   past: List<Coverage> = [],
+  // The latest minute that she has asked, in this second, to have called final by hand.
+  asked: Size? = none,
   resending_until: Seconds = 0,
   jammed_until: Seconds = 0,
   links: List<Link>,
@@ -268,6 +271,23 @@ pub fn Day.resend_recent(edit self) {
 
 pub fn Day.jam(edit self, seconds: Seconds) { @jammed_until = @now() + seconds }
 
+// Like a new setting, this takes effect in the next second.
+pub fn Day.call_final(edit self, minute: Size) {
+  if obstacle(@pipeline, @policy, minute) is none and not @is_about_to_call(minute) {
+    @asked = minute
+  }
+}
+
+// The idle limit may have been lowered since she asked, so the obstacles are looked at again.
+fn Day.due_call(self) -> Size? {
+  minute = try @asked
+  if obstacle(@pipeline, @policy, minute) is none { minute } else { none }
+}
+
+pub fn Day.is_about_to_call(self, minute: Int) -> Bool {
+  @due_call() is some(last) and @pipeline.ledger.finals.size <= minute <= last
+}
+
 pub fn Day.run(edit self, seconds: Int) {
   claim @is_over() or @now() == old @now() + max(seconds, 0)
   claim @policy == old @policy and @follows(old self)
@@ -337,7 +357,12 @@ fn Day.tick(edit self) {
   }
 
   @past.push(Coverage.of(@pipeline))
+  due = @due_call()
+  @asked = none
+
+  // The ordinary second goes first, so that a call is left only the minutes that it makes early.
   @pipeline.tick(@policy)
+  if due is some(minute) { @pipeline.call_final(minute) }
   @what_if.tick()
   conditions = Conditions { duplicate_percent: @duplicate_percent, is_jammed: @is_jammed() }
   for store in Store.all { @run_store(store, conditions) }

@@ -14,6 +14,7 @@ pub type Meddling =
   | resend
   | jam
   | set_policy(wait: Tens, idle_after: Tens)
+  | call_final(Tens)
 
 pub fn meddle(edit day: Day, meddling: Meddling) {
   match meddling {
@@ -27,5 +28,7 @@ pub fn meddle(edit day: Day, meddling: Meddling) {
       wait: 10 * wait,
       idle_after: 20 + 10 * idle_after,
     }
+    // One of the three oldest provisional minutes, since a later one can seldom be called.
+    :call_final(choice) => day.call_final(day.pipeline.ledger.finals.size + choice % 3)
   }
 }
