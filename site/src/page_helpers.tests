@@ -29,6 +29,11 @@ pub fn text_of(tab: BrowserTab, selector: Str) -> Text { tab.texts(css(selector)
 
 pub fn shown_watermark(tab: BrowserTab) -> Text { text_of(tab, ".figures .watermark .figure") }
 
+pub fn pick(tab: BrowserTab, minute: Str) {
+  tab.type("Minute or state", minute)
+  tab.click(css("#totals td button", text: minute))
+}
+
 pub fn read_at(tab: BrowserTab, time: Str) {
   tab.type("Read at", time)
   tab.press("enter")

@@ -69,6 +69,12 @@ pub fn set_duplicate_percent(percent: Percent) { @day.duplicate_percent = percen
 
 pub fn start_incident(incident: Incident) { incidents.start(edit @day, incident) }
 
+// The button is about to go, so the keyboard moves to its panel.
+pub fn call_final(minute: Size) {
+  @day.call_final(minute)
+  Window.focus("inspector")
+}
+
 pub fn inspect(minute: Size) {
   @inspected = minute
   Window.scroll_into_view("inspector")

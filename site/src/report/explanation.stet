@@ -1,5 +1,6 @@
 // The answer to an analyst who asks why a minute's total changed.
 import ../rules/coverage { Coverage, lacks }
+import ../rules/ledger { Final }
 import ../rules/sales { Store }
 import ../sim/day { Day, Fate, Receipt, cents_in }
 import ./format
@@ -25,6 +26,12 @@ pub fn describe_sale(receipt: Receipt) -> Text {
   if receipt.copies_dropped == 0 { return text }
 
   "{text}, {receipt.copies_dropped.with_noun("duplicate", "duplicates")} dropped"
+}
+
+// The words that follow "called final", in the panel and in the reply.
+pub fn how_called(first: Final) -> Text {
+  when = "at {format.clock(first.at)}"
+  if first.by_hand { "early, by hand, {when}" } else { when }
 }
 
 // The late sales that share a store and a cause.
@@ -108,7 +115,7 @@ pub fn Explanation.reply(self) -> Text {
 fn Explanation.history(self) -> Text {
   (name, total) = (format.minute_name(@minute.number), format.dollars(@minute.cents))
   first = @minute.first else return "{name} stands at {total}, but is still provisional."
-  opening = "{name} was called final at {format.clock(first.at)}, at {format.dollars(first.cents)}."
+  opening = "{name} was called final {how_called(first)}, at {format.dollars(first.cents)}."
   if @reasons.is_empty() { return "{opening} It hasn't changed since." }
 
   lines = @reasons.map(reason => "\n+{format.dollars(reason.cents)}: {reason.text()}")

@@ -1,11 +1,12 @@
 // The history of the chosen minute.
 import icons { Icon }
-import ../report/explanation { Explanation, explain }
+import ../report/explanation { Explanation, explain, how_called }
 import ../report/format
 import ../report/growth { Growth }
 import ../report/minutes { Minute }
 import ../session
 import ../sim/day { Day }
+import ./call_button { CallButton }
 import ./entries { Entries, Entry }
 import ./growth_chart { GrowthChart }
 import ./reply_button { ReplyButton }
@@ -46,6 +47,7 @@ pub view Inspector(day: Day, number: Size) {
     </header>
     <GrowthChart growth={Growth.of(day, number)} first={@answer.minute.first}/>
     <History answer={@answer}/>
+    if @answer.minute.first is none { <CallButton day={day} minute={number}/> }
     if @answer.warning() is some(text) { <Warning>{text}</Warning> }
     if @answer.missing_cents > 0 {
       <p class="missing">
@@ -64,7 +66,7 @@ view History(answer: Explanation) {
   <Entries>
     if answer.minute.first is some(first) {
       <Entry class="final" amount={format.dollars(first.cents)}>
-        "Called final at {format.clock(first.at)}"
+        "Called final {how_called(first)}"
       </Entry>
       for reason in answer.reasons key (reason.store, reason.cause) {
         <Entry class="late" amount="+{format.dollars(reason.cents)}">{reason.text()}</Entry>

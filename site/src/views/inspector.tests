@@ -1,5 +1,5 @@
-import test_tabs { BrowserTab, css }
-import ../page_helpers { open_paused, skip_minutes, text_of }
+import test_tabs { css }
+import ../page_helpers { open_paused, pick, skip_minutes, text_of }
 
 with test_tabs
 
@@ -66,11 +66,6 @@ test "the keyboard can find out a single sale's time, price and fate" {
   tab.press_in("Earlier minute", "enter")
   tab.press_in(css("#inspector summary"), "enter")
   expect tab.is_visible("Airport: $21.15 at 09:16:58, counted as a correction")
-}
-
-fn pick(tab: BrowserTab, minute: Str) {
-  tab.type("Minute or state", minute)
-  tab.click(css("#totals td button", text: minute))
 }
 
 test "a final minute and its reply name a store that it lacks, until that store has caught up" {
