@@ -61,6 +61,14 @@ pub view Guide(on.close) {
         "that were final, sales already made in minutes that were provisional, and sales made "
         "since. Copy it as a reply to the analyst."
       </dd>
+      <dt>"By hand"</dt>
+      <dd>
+        "Pick a minute that has ended, and press “Call it final now” to skip what's left of the "
+        "wait, just once. In the next second it and any earlier provisional minutes become final, "
+        "and what arrives for them afterward is a correction. It can't skip a store that holds the "
+        "watermark, or be used when every store is idle. The chart counts it only in “What really "
+        "happened”."
+      </dd>
     </dl>
     <shortcuts.Sheet class="keys" commands={commands.all()}/>
   </Dialog>
