@@ -13,7 +13,7 @@ fn note(obstacle: Obstacle?, minute: Size) -> Text {
     :held_by(stores) => {
       names = format.names(stores.map(store => store.label))
       end = format.clock(60 * minute + 60)
-      "Nothing stamped {end} or later has come from {names}. This skips only the wait, and not a store that isn't idle."
+      "Nothing stamped {end} or later has come from {names}. A store holds the watermark until it catches up or is declared idle."
     }
     :no_news => "Every store is idle, or about to be, so there's no news to go by."
   }

@@ -158,7 +158,7 @@ test "the button doesn't override a silent store, and says which one holds the m
   pick(tab, "09:24")
   expect tab.is_disabled(button)
   expect text_of(tab, "#call-note")
-    == "Nothing stamped 09:25:00 or later has come from Mall. This skips only the wait, and not a store that isn't idle."
+    == "Nothing stamped 09:25:00 or later has come from Mall. A store holds the watermark until it catches up or is declared idle."
 
   // Mall got past this one before it fell silent.
   call(tab, "09:23")
