@@ -97,9 +97,8 @@ pub fn Watermark.tick(edit self, policy: Policy) {
 // Only the wait for stragglers can keep the watermark from `end`: no store holds it earlier, and
 // there's news to go by.
 pub spec fn Watermark.is_clear_to(self, end: Int) -> Bool {
-  (any store: Store { not @source(store).is_idle }) and every store: Store {
-    @source(store).is_idle or end <= @source(store).latest
-  }
+  (any store: Store { not @source(store).is_idle })
+    and every store: Store { @source(store).is_idle or end <= @source(store).latest }
 }
 
 // Goes to `end` without the wait. If anything else keeps it from there, it doesn't move at all.
@@ -108,6 +107,19 @@ pub fn Watermark.skip_wait(edit self, end: Seconds) {
   claim identical(self, Watermark { ..old self, time: @time })
 
   if @slowest() is some(store) and end <= @source(store).latest { @time = max(@time, end) }
+}
+
+// Skipping the wait gives no head start. A watermark that was taken to `end` stays there until one
+// that wasn't has caught up, and then they move together, whatever the policy is at each second.
+pub proof fn skip_gives_no_head_start(
+  plain: Watermark,
+  called: Watermark,
+  end: Int,
+  policy: Policy,
+) {
+  require identical(called, Watermark { ..plain, time: called.time })
+  require called.time == max(plain.time, end)
+  claim called.next_time(policy) == max(plain.next_time(policy), end)
 }
 
 // Both have heard the same news, and `eager` doesn't wait at all.

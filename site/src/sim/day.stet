@@ -2,7 +2,7 @@
 // every sale as soon as it's made, so the page can show what's still missing.
 import random { Rng }
 import ../rules/coverage { Coverage }
-import ../rules/hand_call { obstacle }
+import ../rules/hand_call { can_be_called, obstacle }
 import ../rules/ledger { Outcome, change_in }
 import ../rules/pipeline { Pipeline, continues }
 import ../rules/sales { Message, Sale, Seconds, Store }
@@ -122,6 +122,8 @@ pub type Day {
   }
   // Only the passing of time reaches the pipeline at all.
   claim every pub method except [run, run_to_end] { identical(@pipeline, old @pipeline) }
+  // Nothing but a press asks for a call by hand.
+  claim every pub method except [call_final, run, run_to_end] { @asked == old @asked }
 
 // What the claims above say of a day, after anything has been done to `earlier`.
 pub spec fn Day.follows(self, earlier: Day) -> Bool {
@@ -195,7 +197,7 @@ pub spec fn taken_before(receipts: [Receipt], minute: Int) -> Int {
 }
 
 pub fn Day.new(seed: Int, minutes: Size = trading_minutes) -> Day {
-  claim result.now() == 0 and result.receipts.is_empty()
+  claim result.now() == 0 and result.receipts.is_empty() and result.asked is none
 
   Day {
     minutes,
@@ -273,6 +275,18 @@ pub fn Day.jam(edit self, seconds: Seconds) { @jammed_until = @now() + seconds }
 
 // Like a new setting, this takes effect in the next second.
 pub fn Day.call_final(edit self, minute: Size) {
+  // It changes no total and no setting.
+  claim identical(self, Day { ..old self, asked: @asked })
+  claim @called_to()
+    == if can_be_called(@pipeline.watermark, @policy, 60 * (minute + 1)) {
+      max((old self).called_to(), 60 * (minute + 1))
+    } else {
+      (old self).called_to()
+    }
+
+  // A press that's refused isn't kept for later.
+  claim @asked == old @asked or @called_to() == 60 * (minute + 1)
+
   if obstacle(@pipeline, @policy, minute) is none and not @is_about_to_call(minute) {
     @asked = minute
   }
@@ -285,13 +299,42 @@ fn Day.due_call(self) -> Size? {
 }
 
 pub fn Day.is_about_to_call(self, minute: Int) -> Bool {
+  claim result == (@pipeline.watermark.time < 60 * (minute + 1) <= @called_to())
+
   @due_call() is some(last) and @pipeline.ledger.finals.size <= minute <= last
+}
+
+// Where a press is about to take the watermark, or 0 if none is.
+spec fn Day.called_to(self) -> Int {
+  minute = @asked else return 0
+  if can_be_called(@pipeline.watermark, @policy, 60 * (minute + 1)) { 60 * (minute + 1) } else { 0 }
+}
+
+// The first second has made final what was about to be called, and has used up the press. Of the
+// minutes that have gone final, just those that it made early are marked as called by hand.
+spec fn Day.has_answered_press(self, earlier: Day) -> Bool {
+  (was, finals) = (earlier.pipeline.watermark, @pipeline.ledger.finals)
+  if @pipeline.watermark.now == was.now { return identical(self, earlier) }
+
+  @asked is none
+    and @pipeline.watermark.time >= earlier.called_to()
+    and every minute in earlier.pipeline.ledger.finals.size..finals.size {
+      end = 60 * (minute + 1)
+      finals[minute].by_hand == (was.next_time(earlier.policy) < end <= earlier.called_to())
+        and (end > earlier.called_to() or finals[minute].at == was.now + 1)
+    }
 }
 
 pub fn Day.run(edit self, seconds: Int) {
   claim @is_over() or @now() == old @now() + max(seconds, 0)
   claim @policy == old @policy and @follows(old self)
-  claim silent_stores_held(old @pipeline.watermark, @pipeline.watermark, @policy)
+  claim silent_stores_held(
+    old @pipeline.watermark,
+    @pipeline.watermark,
+    @policy,
+    (old self).called_to(),
+  )
+  claim @has_answered_press(old self)
   claim @kept_offline_stores_silent(old self)
 
   for _ in 0..seconds {
@@ -301,14 +344,21 @@ pub fn Day.run(edit self, seconds: Int) {
 }
 
 // A store that wasn't heard in between has held the watermark, unless it was already idle or its
-// silence has reached the limit.
-spec fn silent_stores_held(before: Watermark, after: Watermark, policy: Policy) -> Bool {
+// silence has reached the limit. A call by hand skips the wait, but never passes its timestamp.
+spec fn silent_stores_held(
+  before: Watermark,
+  after: Watermark,
+  policy: Policy,
+  called_to: Int,
+) -> Bool {
   every store: Store {
     (was, source) = (before.source(store), after.source(store))
     if source.heard_at <= before.now
         and not was.is_idle
         and after.now - was.heard_at < policy.idle_after {
-      source == was and after.time <= max(before.time, was.latest - policy.wait)
+      source == was
+        and after.time <= max(max(before.time, was.latest - policy.wait), called_to)
+        and after.time <= max(before.time, was.latest)
     }
   }
 }
@@ -328,14 +378,17 @@ spec fn Day.kept_offline_stores_silent(self, earlier: Day) -> Bool {
 
 pub fn Day.run_to_end(edit self) {
   claim @is_over() and @policy == old @policy
+  claim @has_answered_press(old self)
 
   while not @is_over() { @tick() }
 }
 
 fn Day.tick(edit self) {
-  // Each second moves the watermark as the day's own settings say.
+  // Each second moves the watermark as the day's own settings say, or as far as a press asked.
   claim @now() == old @now() + 1 and @policy == old @policy
-  claim @pipeline.watermark.time == (old @pipeline.watermark).next_time(@policy)
+  claim @pipeline.watermark.time
+    == max((old @pipeline.watermark).next_time(@policy), (old self).called_to())
+  claim @has_answered_press(old self)
   claim @kept_offline_stores_silent(old self)
   claim if is_none_lost(old @receipts, old @links, []) { is_none_lost(@receipts, @links, []) }
 
@@ -356,9 +409,9 @@ fn Day.tick(edit self) {
     @pipeline.ledger.total(minute) == counted_in(@receipts, minute, @past.size)
   }
 
-  @past.push(Coverage.of(@pipeline))
   due = @due_call()
   @asked = none
+  @past.push(Coverage.of(@pipeline))
 
   // The ordinary second goes first, so that a call is left only the minutes that it makes early.
   @pipeline.tick(@policy)
@@ -370,6 +423,7 @@ fn Day.tick(edit self) {
 
 fn Day.run_store(edit self, store: Store, conditions: Conditions) {
   claim has_only_heard(old @pipeline.watermark, @pipeline.watermark) and @policy == old @policy
+  claim @asked == old @asked
   claim @kept_offline_stores_silent(old self)
   claim if is_none_lost(old @receipts, old @links, []) { is_none_lost(@receipts, @links, []) }
 
@@ -386,6 +440,7 @@ spec fn has_only_heard(before: Watermark, after: Watermark) -> Bool {
 // Runs a store's line for this second, and delivers what arrives.
 fn Day.run_line(edit self, store: Store, conditions: Conditions) {
   claim has_only_heard(old @pipeline.watermark, @pipeline.watermark) and @policy == old @policy
+  claim @asked == old @asked
   claim @kept_offline_stores_silent(old self)
   claim if is_none_lost(old @receipts, old @links, []) { is_none_lost(@receipts, @links, []) }
 
