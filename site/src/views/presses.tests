@@ -1,6 +1,6 @@
 // A press does what its control says, though the page may change as it lands. These run in
 // Chromium, since it takes a layout for a control to move.
-import test_tabs { BrowserTab, css, open_blank_tab }
+import test_tabs { BrowserTab, css, open_blank_tab, wait }
 import ../page_helpers { text_of }
 
 with test_tabs
@@ -69,4 +69,58 @@ test "one press refuses a typed time and copies the account as it was" {
     == "That isn't a time such as 09:15 or 09:15:30. It's still read at 09:19:00."
   expect tab.copied()?.starts_with("Whole day, as read at 09:19:00: $11,205.37, Provisional.")
     == true
+}
+
+// Each time is taken after the one before it, so that the panel grows or shrinks under the press.
+test "whatever is pressed after a time is typed, it's as if Enter had come first" {
+  set_time_limit(240s)
+  pointer = each(Pointer.mouse, Pointer.finger)
+  (hasty, careful) = (open_for(pointer), open_for(pointer))
+  for (time, control) in [
+    ("09:18:52", "09:15 +$108.84"),
+    ("09:00", "09:00 hour"),
+    ("09:19", "Whole day"),
+    ("09:24", copy_account),
+    ("09:19", css("#corrections nav button", text: "2")),
+    ("09:05", css("#totals td button", text: "09:22")),
+    ("09:19", "Copy a reply for the analyst"),
+    ("09:10", "Minute or state"),
+    ("09:19", "Mall connected"),
+    ("noon", "Read it now"),
+    ("09:25", "Skip 1 min"),
+    ("09:10", "New day"),
+  ] {
+    careful.type("Read at", time)
+    careful.press("enter")
+    press(careful, pointer, control)
+    hasty.type("Read at", time)
+    press(hasty, pointer, control)
+    expect hasty.screen() == careful.screen() and hasty.copied() == careful.copied()
+    expect hasty.is_focused(control) == careful.is_focused(control)
+  }
+}
+
+test "a press on a minute that the typed time no longer offers picks no other" {
+  pointer = each(Pointer.mouse, Pointer.finger)
+  tab = open_for(pointer)
+  tab.type("Read at", "09:21")
+  press(tab, pointer, "09:17 +$207.38")
+  expect text_of(tab, ".most-changed button") == "09:19 +$23.56"
+  expect text_of(tab, "#question") == "Why did 09:17 change?"
+}
+
+test "a press copies the account that then shows, though the day is playing" {
+  pointer = each(Pointer.mouse, Pointer.finger)
+  tab = open_for(pointer)
+  tab.click("Read it now")
+  tab.click("60×")
+  tab.click("Play")
+  tab.hover(copy_account)
+  if pointer == :mouse { tab.pointer_down() } else { tab.finger_down(copy_account, 20.0, 10.0) }
+  wait(300ms)
+  shown = text_of(tab, "#account .sum b")
+  if pointer == :mouse { tab.pointer_up() } else { tab.finger_up() }
+  expect tab.copied()?.contains(": {shown}, Provisional. No final minute") == true
+  wait(300ms)
+  expect text_of(tab, "#account .sum b") != shown
 }
