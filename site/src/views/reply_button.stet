@@ -1,9 +1,10 @@
 // Copies a message for the analyst.
 import icons { Icon }
 import widgets/toasts
+import ../session
 
 action copy_reply(reply: Text) {
-  skip if running
+  queue if running
 
   if await Clipboard.write(reply) {
     toasts.show("The reply is on your clipboard.", kind: :success)
@@ -13,5 +14,7 @@ action copy_reply(reply: Text) {
 }
 
 pub view ReplyButton(reply: Str, children: view()) {
-  <button on.click={copy_reply(reply)}><Icon name={icons.clipboard}/>children()</button>
+  <button on.pointerdown={session.hold_still()} on.click={copy_reply(reply)}>
+    <Icon name={icons.clipboard}/>children()
+  </button>
 }

@@ -1,4 +1,5 @@
 // The three ways to say when the report was read.
+import ../press
 import ../report/format
 import ../report/reading_time { Refusal }
 import ../rules/sales { Seconds }
@@ -23,6 +24,14 @@ pub view TimePicker(now: Seconds) {
     choose(second)
   }
 
+  // A press elsewhere leaves the field as it begins, and a new time changes the panel's size.
+  action choose_on_leaving() {
+    restart if running
+
+    await until not press.is_down
+    choose_typed()
+  }
+
   <form on.submit={choose_typed()}>
     <label>
       "Read at"
@@ -32,7 +41,7 @@ pub view TimePicker(now: Seconds) {
         aria-describedby="time-note"
         aria-invalid={@refusal is not none}
         value={edit @typed}
-        on.change={choose_typed()}
+        on.change={choose_on_leaving()}
       />
     </label>
     <button type="button" on.click={choose(now)}>"Read it now"</button>
