@@ -1,6 +1,8 @@
 import ../rules/sales { Sale }
+import ../rules/watermark { Policy }
 import ../sim/meddling { Meddling, meddle }
 import ../sim/opening
+import ./explanation { explain }
 
 fn opened() -> Day { opening.morning(opening.first_seed) }
 
@@ -118,4 +120,20 @@ test "an account is the difference between the ledger then and the ledger now" (
   largest = changes.filter(it => it.0 < 0).sorted()
   expect account.most_changed.map(it => (-it.cents, Int(it.number)))
     == largest[..min(largest.size, 3)]
+}
+
+test "a day runs on until its last minutes have a store that dropped out just before closing" {
+  var day = opening.morning(opening.first_seed + 110)
+  day.policy = Policy { wait: 0, idle_after: 60 }
+  closing = 60 * day.minutes
+  day.run(closing - 55 - day.now())
+  day.set_connection(:summit, :offline)
+  day.run_to_end()
+  last = explain(day, day.minutes - 1)
+  expect last.minute.cents == 403_87 and last.warning() is none
+  expect Account.of(day, :whole_day, closing + 11).reply() == """
+    Whole day, as read at 17:00:11: $301,655.64, Final. It lacked Summit for 2 minutes.
+    Nothing has changed in its total since it was read.
+    Now, at 17:00:12: $301,655.64, Final. No final minute lacks a store.
+    """
 }
