@@ -1,7 +1,7 @@
 // One trading day: the stores, their lines and the pipeline. Unlike the pipeline, a day knows of
 // every sale as soon as it's made, so the page can show what's still missing.
 import random { Rng }
-import ../rules/coverage { Coverage }
+import ../rules/coverage { Coverage, lacks }
 import ../rules/hand_call { can_be_called, obstacle }
 import ../rules/ledger { Outcome, change_in }
 import ../rules/pipeline { Pipeline, continues }
@@ -232,6 +232,13 @@ pub fn Day.is_over(self) -> Bool {
     every minute: Int {
       @pipeline.ledger.total(minute)
         == @receipts.sum(it => if it.sale.minute() == minute { it.sale.cents } else { 0 })
+    }
+  }
+
+  // Nor is anyone left to expect more, since no final minute lacks a store.
+  claim if result {
+    every minute: Int {
+      every store: Store { not lacks(@pipeline, minute, store) }
     }
   }
 

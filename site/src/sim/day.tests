@@ -190,6 +190,32 @@ test "calling the last minute by hand ends the day only once every sale is in" {
     == day.receipts.sum(it => it.sale.cents)
 }
 
+// Says whether a day has anything left to wait for, without any of the code that ends it.
+fn is_waiting(day: Day) -> Bool {
+  closing = 60 * day.minutes
+  day.pipeline.watermark.time < closing
+    or day.receipts.any(it => it.arrived_at is none)
+    or Store.all.any(store => day.pipeline.watermark.source(store).latest < closing)
+}
+
+// A store that has just been declared idle at closing time often has nothing to send.
+test "whenever a store drops out, a day ends in the first second with nothing to wait for" {
+  set_time_limit(120s)
+  (store, idle_after) = (Store.all[each(0..5)], each(20, 60))
+  for seed in 0..40 {
+    var day = Day(seed, minutes: 2)
+    day.policy = Policy { wait: 0, idle_after }
+    day.run(120 - idle_after + seed % 8)
+    day.set_connection(store, :offline)
+    while is_waiting(day) {
+      expect not day.is_over() and day.now() < 5 * 60
+      day.run(1)
+    }
+
+    expect day.is_over()
+  }
+}
+
 // She meddles, presses the button for the minute that's `back` before the clock's, and waits.
 data Turn { meddling: Meddling, back: Tens, seconds: Tens }
 type Turns = List<Turn> where it.size <= 12
