@@ -222,10 +222,15 @@ pub fn Day.is_jammed(self) -> Bool { @now() < @jammed_until }
 
 pub fn Day.sales_on_the_way(self) -> Int { @receipts.size - @pipeline.ledger.counted.size }
 
-// The day is over once its last minute is final and its last sale is in.
+// The day is over once its last minute is final, its last sale is in, and each store has been heard
+// up to the end of the final minutes.
 pub fn Day.is_over(self) -> Bool {
   claim result
-    == (@pipeline.watermark.time >= 60 * @minutes and @receipts.all(it => it.fate != :on_the_way))
+    == (@pipeline.watermark.time >= 60 * @minutes
+      and @receipts.all(it => it.fate != :on_the_way)
+      and every store: Store {
+        not lacks(@pipeline, @pipeline.ledger.finals.size - 1, store)
+      })
 
   // Then each minute's total is what the tills took in it.
   claim if result {
@@ -242,7 +247,10 @@ pub fn Day.is_over(self) -> Bool {
     }
   }
 
-  @pipeline.ledger.finals.size >= @minutes and @sales_on_the_way() == 0
+  final_minutes = @pipeline.ledger.finals.size
+  final_minutes >= @minutes
+    and @sales_on_the_way() == 0
+    and Store.all.all(store => @pipeline.watermark.source(store).latest >= 60 * final_minutes)
 }
 
 // The sales made from the second `from` up to, but not in, the second `to`.
