@@ -137,3 +137,53 @@ test "a day runs on until its last minutes have a store that dropped out just be
     Now, at 17:00:12: $301,655.64, Final. No final minute lacks a store.
     """
 }
+
+// A reply, with the total that it gives, and the minutes `start..end` that it's about.
+data Sent { text: Text, cents: Int, start: Int, end: Int }
+
+fn every_reply(day: Day, read_at: Seconds) -> List<Sent> {
+  minutes = List.filled_by(day.minutes_begun(), number => explain(day, number)).map(it => Sent {
+    text: it.reply(),
+    cents: it.minute.cents,
+    start: it.minute.number,
+    end: it.minute.number + 1,
+  })
+
+  accounts = [Period.hour(0), Period.whole_day].map(period => Account.of(day, period, read_at))
+  minutes + accounts.map(it => Sent {
+    text: it.reply(),
+    cents: it.row.now.cents,
+    start: 0,
+    end: day.minutes,
+  })
+}
+
+test "no reply reads as an all-clear until the day is over, and then every one does" (
+  seed: u8,
+  meddlings: List<Meddling>,
+) {
+  set_time_limit(120s)
+  var day = Day(seed, minutes: 4), all_clears = List<Sent>(), steps = 0
+  while not day.is_over() {
+    if meddlings.get(steps) is some(meddling) { meddle(edit day, meddling) }
+    day.run(15)
+    steps += 1
+    for sent in every_reply(day, day.now() / 2) {
+      expects_more = sent.text.contains("expect more")
+      is_cautious = sent.text.ends_with("\nA late sale can still correct this total.")
+      is_final = day.pipeline.watermark.time >= 60 * sent.end
+      expect is_cautious == (is_final and not expects_more and not day.is_over())
+      expect not (expects_more and day.is_over())
+      if is_final and not expects_more and not is_cautious { all_clears.push(sent) }
+    }
+  }
+
+  expect all_clears.size == day.minutes + 2
+  for sent in all_clears {
+    expect sent.cents == day.receipts.sum(it => if sent.start <= it.sale.minute() < sent.end {
+      it.sale.cents
+    } else {
+      0
+    })
+  }
+}
