@@ -1,7 +1,7 @@
 // How a row's total as read became its total now.
 import ../rules/sales { Seconds, Store }
 import ../sim/day { Day, Receipt }
-import ./explanation { Cause, cause_of }
+import ./explanation { Cause, cause_of, caution }
 import ./format
 import ./reading { Period, Reading, Row, counted_between }
 
@@ -21,6 +21,7 @@ pub data Account {
   row: Row,
   lines: List<Line>,
   most_changed: List<ChangedMinute>,
+  is_day_over: Bool,
 }
 
 pub fn Account.of(day: Day, period: Period, read_at: Seconds) -> Account {
@@ -55,6 +56,7 @@ pub fn Account.of(day: Day, period: Period, read_at: Seconds) -> Account {
     row: Row.of(day, period, read_at),
     lines: lines_for(receipts, read_at, final_minutes),
     most_changed: most_changed(receipts, read_at, final_minutes),
+    is_day_over: day.is_over(),
   }
 }
 
@@ -135,7 +137,12 @@ pub fn Account.reply(self) -> Text {
   if @row.as_read.lacking() is some(stores) { text += " It lacked {stores}." }
   for line in @lines { text += "\n+{format.dollars(line.cents)}: {line.text()}" }
   if @lines.is_empty() { text += "\n{unchanged}" }
-  "{text}\nNow, at {summary(@now, @row.now)} {@warning() else "No final minute lacks a store."}"
+  text += "\nNow, at {summary(@now, @row.now)}"
+  if @warning() is some(warning) { return "{text} {warning}" }
+
+  text += " No final minute lacks a store."
+  if @row.now.state == :final and not @is_day_over { text += "\n{caution}" }
+  text
 }
 
 fn summary(at: Seconds, total: Reading) -> Text {

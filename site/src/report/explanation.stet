@@ -47,6 +47,7 @@ pub data Explanation {
   reasons: List<Reason>,
   missing_cents: Int,
   lacking: List<Store>,
+  is_day_over: Bool,
 }
 
 pub fn explain(day: Day, number: Size) -> Explanation {
@@ -94,6 +95,7 @@ pub fn explain(day: Day, number: Size) -> Explanation {
     reasons: reasons.values().sorted_by(reason => -reason.cents),
     missing_cents,
     lacking: Store.all.filter(store => covered.minutes_lacking(store, number, number + 1) > 0),
+    is_day_over: day.is_over(),
   }
 }
 
@@ -107,9 +109,14 @@ pub fn Explanation.warning(self) -> Text? {
   "It still lacks {format.names(@lacking.map(store => store.label))}, so expect more."
 }
 
+// The last line of a reply for a final total that lacks no store, until the day is over.
+pub const caution = "A late sale can still correct this total."
+
 // A message to paste. It leaves out what's still missing, which a real pipeline wouldn't know.
 pub fn Explanation.reply(self) -> Text {
-  if @warning() is some(warning) { "{@history()}\n{warning}" } else { @history() }
+  if @warning() is some(warning) { return "{@history()}\n{warning}" }
+
+  if @minute.first is none or @is_day_over { @history() } else { "{@history()}\n{caution}" }
 }
 
 fn Explanation.history(self) -> Text {

@@ -54,6 +54,7 @@ test "it goes final in the next second, and its stragglers are corrections" {
     09:23 was called final early, by hand, at 09:24:31, at $604.87. It's now $667.84, because of what arrived afterward:
     +$46.69: 2 sales from Summit, slow on the network
     +$16.28: 1 sale from Airport, slow on the network
+    A late sale can still correct this total.
     """
   expect not tab.is_visible(button)
   expect shown_watermark(tab) == "09:24:38" and tab.value("Wait for stragglers") == "40"

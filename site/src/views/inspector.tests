@@ -18,6 +18,7 @@ test "it opens on the minute that changed most, and gives the reasons" {
     09:17 was called final at 09:18:53, at $590.33. It's now $797.71, because of what arrived afterward:
     +$156.99: 5 sales from Harbor, held up by an outage
     +$50.39: 1 sale from Summit, slow on the network
+    A late sale can still correct this total.
     """
 }
 
