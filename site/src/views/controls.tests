@@ -77,3 +77,21 @@ test "a jam lasts two minutes, and makes more sales late" {
   skip_minutes(calm, 5)
   expect jammed.count(css(".lane .dot.late")) > calm.count(css(".lane .dot.late")) + 3
 }
+
+test "a long outage may bring no correction, and its tooltip promises none" {
+  set_time_limit(120s)
+  tab = open_paused()
+  for _ in 0..36 { tab.click("New day") }
+  tab.type("Wait for stragglers", "120")
+  tab.click("1 min")
+  skip_minutes(tab, 2)
+  expect text_of(tab, ".figures .late .figure") == "$511.49"
+  tab.click("Long outage")
+  skip_minutes(tab, 3)
+  expect text_of(tab, ".store-airport .badge") == "Idle"
+  skip_minutes(tab, 5)
+  expect text_of(tab, ".store-airport .badge") == "Live"
+  expect text_of(tab, ".figures .late .figure") == "$511.49"
+  expect tab.attribute("Long outage", "data-tip")
+    == "A store drops out until after it's declared idle. If another store is still heard, totals go final without it, and anything that it sold in those minutes returns as corrections."
+}
