@@ -1,5 +1,6 @@
 import ../rules/watermark { Policy }
 import ./day { idle_limits }
+import ./meddling { Tens }
 
 // Plays a short day with one incident, and says whether any store was ever declared idle.
 fn play(incident: Incident, seed: Int, idle_after: Int) -> (Day, Bool) {
@@ -84,4 +85,28 @@ test "whenever an outage can be started, even just after another, it does what i
   expect saw_idle == is_long
   held = day.receipts[earlier_sales..].filter(it => it.sale.store == victim and it.was_held)
   expect is_long or held.all(it => it.fate == :on_time)
+}
+
+test "totals go final without a long outage's store, and what it sold in them returns as corrections" (
+  seed: u8,
+  start_at: Start,
+  wait: Tens,
+) {
+  set_time_limit(120s)
+  var day = Day(seed, minutes: 30)
+  day.policy = Policy { wait: 10 * wait, idle_after: idle_limits[seed % 3] }
+  day.run(start_at)
+  start(edit day, :long_outage)
+  victim = Store.all.first_where(store => not day.link(store).is_online()) else return
+  while not day.link(victim).is_online() { day.run(1) }
+
+  final_minutes = day.pipeline.ledger.finals.size
+  expect day.pipeline.watermark.source(victim).latest < 60 * final_minutes
+  missed = day.receipts
+    .filter(
+      it => it.sale.store == victim and it.sale.minute() < final_minutes and it.fate == :on_the_way
+    )
+    .map(it => it.sale)
+  day.run(5 * 60)
+  expect missed.all(sale => day.pipeline.ledger.corrections.any(it => it.sale == sale))
 }
