@@ -10,7 +10,7 @@ const long_outage_overrun = 180
 
 pub table Incident | label: Str     | explanation: Str {
   short_outage     | "Short outage" | "A store drops out, and is back before it's declared idle. Totals are delayed, but include its sales."
-  long_outage      | "Long outage"  | "A store drops out until after it's declared idle. If another store is still heard, totals go final without it, and are then corrected."
+  long_outage      | "Long outage"  | "A store drops out until after it's declared idle. If another store is still heard, totals go final without it, and anything that it sold in those minutes returns as corrections."
   retry_storm      | "Retry storm"  | "Every connected store sends its last two minutes of sales again. None of them counts twice."
   network_jam      | "Network jam"  | "For two minutes, most sales straggle. Those that outlast the wait become corrections."
 }
