@@ -2,6 +2,7 @@
 """Looks at the page's pixels in a light and a dark high-contrast theme."""
 
 import collections
+import concurrent.futures
 import itertools
 import json
 import math
@@ -139,21 +140,51 @@ class Page:
         self.check_picture({".legend .sale": None, ".legend .copy": None})
         self.expect_readable("the picked row's name", self.call("findText", ".row-link[aria-current=true]"))
 
+    def check_everything(self):
+        """Whatever is painted in the ordinary look has to show, and any text has to be readable."""
+        self.force_colors(False)
+        marks = self.call("findNewMarks")
+        self.force_colors(True)
+        for name, sample in marks:
+            self.ink(name, sample)
+        for name, sample in self.call("findNewTexts"):
+            self.expect_readable(name, sample)
+
+    def press(self, *labels):
+        for label in labels:
+            self.call("press", label)
+
+
+def faults_in(theme):
+    with chromium.open_tab(os.environ["SITE"]) as tab:
+        page = Page(tab, theme)
+        page.check_opening()
+        page.check_everything()
+
+        # This brings out an idle store, a silent one, copies on the lines and disabled buttons.
+        page.press("Mall connected", *["Skip 1 min"] * 4, "Summit connected", "Skip 1 min")
+        page.press("Retry storm", "09:28, ")
+        page.check_picture({".lane .unheard.is-idle": None, ".lane .unheard:not(.is-idle)": None})
+        page.check_picture({".packet.copy": ".legend .copy", ".packet:not(.copy, .heartbeat)": None})
+        page.check_everything()
+
+        page.press("09:25, ", "made in this minute", "09:00 hour")
+        page.check_everything()
+        page.press("How it works")
+        page.check_everything()
+        return page.faults
+
 
 def main():
     if not chromium.find():
         pathlib.Path(os.environ["SKIP_FILE"]).write_text("It needs Chromium.")
         return
 
-    faults = []
-    with chromium.open_tab(os.environ["SITE"]) as tab:
-        for theme in BACKGROUNDS:
-            page = Page(tab, theme)
-            page.check_opening()
-            faults += page.faults
-
+    with concurrent.futures.ProcessPoolExecutor(len(BACKGROUNDS)) as pool:
+        faults = sum(pool.map(faults_in, BACKGROUNDS), [])
     if faults:
         sys.exit("\n".join([*faults, f"{len(faults)} faults"]))
 
 
-main()
+if __name__ == "__main__":
+    main()

@@ -43,6 +43,57 @@ function textsIn(root) {
       .map(text => ({ element, text })))
 }
 
+function isPainted(element, pseudo) {
+  const style = getComputedStyle(element, pseudo)
+  if (pseudo && style.content != '""') return false
+  if (element instanceof SVGGeometryElement) return !element.closest('clipPath')
+  return style.backgroundColor != 'rgba(0, 0, 0, 0)' || style.backgroundImage != 'none'
+    || style.boxShadow != 'none' || style.borderWidth != '0px'
+}
+
+// A mark is anything that's painted and has no words. Fields and icons are left to the look.
+// The shading between the Watermark and Now lines lies behind words, so it has to stay faint.
+function marksIn(root) {
+  return [...root.querySelectorAll(':not(input, select, svg[width], svg[width] *)')]
+    .flatMap(element => ['', '::before', '::after'].map(pseudo => ({ element, pseudo })))
+    .filter(({ element, pseudo }) => pseudo || !element.textContent && !element.children.length)
+    .filter(({ element, pseudo }) => !(pseudo && element.matches('.waiting')))
+    .filter(({ element, pseudo }) => isPainted(element, pseudo))
+}
+
+function kindOf({ element, pseudo, text }) {
+  const name = it => [it.localName, ...it.classList].join('.').replace(/\.(lane|store)-\w+/, '')
+    + ['[aria-pressed=true]', '[aria-current=true]', '[aria-current=page]', ':disabled']
+      .filter(state => it.matches(state)).join('')
+  const line = [element.parentElement.parentElement, element.parentElement, element]
+  return line.map(name).join(' > ') + (text ? ' (text)' : pseudo)
+}
+
+// These give a name and a number for each kind that they haven't found before.
+const kindsFound = new Set()
+
+function newKinds(candidates) {
+  return Object.entries(Object.groupBy(candidates, kindOf))
+    .filter(([kind]) => !kindsFound.has(kind))
+    .map(([kind, alike]) => [kind, keepBest(alike)])
+    .filter(([kind, number]) => number != null && kindsFound.add(kind))
+}
+
+function findNewMarks() {
+  return newKinds(marksIn(document.querySelector('dialog[open]') ?? document.body))
+}
+
+function findNewTexts() {
+  const texts = textsIn(document.querySelector('dialog[open]') ?? document.body)
+  return newKinds(texts.filter(it => !it.element.closest('.sr-only')))
+}
+
+async function press(label) {
+  const controls = [...document.querySelectorAll('button, input, summary')]
+  controls.find(it => (it.ariaLabel ?? it.textContent).includes(label)).click()
+  await new Promise(requestAnimationFrame)
+}
+
 // Scrolls to a sample, and gives its place on the page. A mark's has room for an outline, and a
 // text's leaves out any border that touches it.
 function boxOf(number) {
@@ -53,7 +104,7 @@ function boxOf(number) {
   return {
     x: Math.max(x + scrollX - margin, 0),
     y: y + scrollY - margin,
-    width: Math.min(width, 200) + 2 * margin,
+    width: width + 2 * margin,
     height: height + 2 * margin,
   }
 }
