@@ -15,6 +15,24 @@
   --font-clock: ui-monospace, "SF Mono", Menlo, Consolas, "DejaVu Sans Mono", monospace;
 }
 
+/* A high-contrast theme takes away backgrounds and recolors borders. So each view keeps its marks'
+   colors with `forced-color-adjust: none`, and these make the faint ones stand out. */
+@media (forced-colors: active) {
+  :root {
+    --final: light-dark(#00524a, #6ff5e0);
+    --provisional: light-dark(#2b998b, #23897d);
+    --silence: light-dark(#946c00, #e8c04a);
+    --missing: light-dark(#4b5563, #b4bec9);
+    --hatching: repeating-linear-gradient(135deg, var(--missing) 0 1.5px, transparent 1.5px 4px);
+  }
+
+  /* The look fades what's disabled, which makes it hard to read. */
+  button:disabled { border: 1px dashed GrayText; color: GrayText; opacity: 1; }
+
+  /* The look's border would touch a link's letters. */
+  button.link { border: 0; }
+}
+
 html, body { background: light-dark(#f3f5f7, #0e1114); font-variant-numeric: tabular-nums; }
 
 main {

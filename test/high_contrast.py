@@ -159,6 +159,9 @@ def faults_in(theme):
     with chromium.open_tab(os.environ["SITE"]) as tab:
         page = Page(tab, theme)
         page.check_opening()
+
+        # Until another setting is chosen, its dot lies under "What really happened".
+        page.press("Wait 20 s, idle after 3 min")
         page.check_everything()
 
         # This brings out an idle store, a silent one, copies on the lines and disabled buttons.

@@ -24,7 +24,7 @@ function keepBest(candidates) {
     return isFaded || !sample.element.checkVisibility() ? 0 : Math.round(rect.width * rect.height)
   }
   const best = candidates.filter(it => area(it) > 1).sort((a, b) => area(a) - area(b)).at(-1)
-  return best ? samples.push(best) - 1 : null
+  return best ? samples.push({ ...best, alike: candidates }) - 1 : null
 }
 
 function findMark(selector) {
@@ -109,8 +109,10 @@ function boxOf(number) {
   }
 }
 
+// It hides the whole kind, since copies that leave a store together lie on top of each other.
 function setHidden(number, isHidden) {
-  const { element, pseudo } = samples[number]
-  if (isHidden) element.dataset.hide = pseudo
-  else delete element.dataset.hide
+  for (const { element, pseudo } of samples[number].alike) {
+    if (isHidden) element.dataset.hide = pseudo
+    else delete element.dataset.hide
+  }
 }

@@ -35,3 +35,9 @@
 .state { color: var(--muted-foreground); font-size: 0.68rem; white-space: nowrap; }
 .is-final .state { color: var(--final); }
 .is-corrected .state { color: var(--late); }
+
+@media (forced-colors: active) {
+  .part { forced-color-adjust: none; }
+  .minute { forced-color-adjust: auto; border: 0; border-left: 1px dotted; }
+  .minute[aria-pressed="true"] { border: 3px solid Highlight; padding-block: calc(2.1rem - 3px) calc(0.3rem - 3px); }
+}

@@ -12,3 +12,5 @@ b { font-size: 1.05rem; }
 .late b { color: var(--late); }
 li.sum { border-top: 2px solid var(--foreground); font-weight: 600; }
 .sum b { font-size: 1.4rem; }
+
+@media (forced-colors: active) { li::before { forced-color-adjust: none; } }

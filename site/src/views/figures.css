@@ -24,3 +24,8 @@ dt, .note { color: var(--muted-foreground); font-size: 0.8rem; font-weight: 400;
   .figure { font-size: 1.05rem; }
   .note { display: none; }
 }
+
+@media (forced-colors: active) {
+  .figures > div { forced-color-adjust: none; }
+  dt, dd { forced-color-adjust: auto; }
+}

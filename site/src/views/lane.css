@@ -23,3 +23,12 @@ i { position: absolute; }
 }
 
 @keyframes land { from { scale: 2.6; } }
+
+@media (forced-colors: active) {
+  .unheard, .dot, .wire { forced-color-adjust: none; }
+  .on_the_way { border-color: CanvasText; }
+  .copied { outline-width: 2px; }
+  .minute-line { border-left-style: dotted; }
+  .unheard { border: 1px solid var(--silence); }
+  .unheard.is-idle { border: 1px dashed var(--missing); }
+}

@@ -14,3 +14,6 @@
   .total { display: inline-grid; grid-template-columns: 1fr 5.2rem; }
   .badge { justify-content: center; width: 100%; }
 }
+
+/* The look puts the picked row's name on the theme's highlight. */
+@media (forced-colors: active) { .row-link[aria-current="true"] { color: HighlightText; } }

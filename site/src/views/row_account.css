@@ -20,3 +20,10 @@ polygon { fill: color-mix(in srgb, var(--missing) 18%, transparent); }
 .most-changed { display: flex; flex-wrap: wrap; gap: 0.3rem 0.4rem; }
 .most-changed > span { flex-basis: 100%; color: var(--muted-foreground); font-size: 0.8rem; }
 footer { display: flex; justify-content: end; margin-top: 0.25rem; }
+
+@media (forced-colors: active) {
+  .parts { forced-color-adjust: none; }
+  .as-read { --tone: light-dark(#848d97, #77828e); }
+  .since { --tone: CanvasText; }
+  polygon { stroke: var(--missing); vector-effect: non-scaling-stroke; }
+}

@@ -38,3 +38,10 @@ i { flex: none; }
   .timeline { grid-template-columns: minmax(0, 1fr); }
   .legend { order: 1; grid-template-columns: 1fr 1fr; align-items: start; padding: 0.75rem 0 0; }
 }
+
+@media (forced-colors: active) {
+  i { forced-color-adjust: none; }
+  .on-the-way { border-color: CanvasText; }
+  .copied { outline-width: 2px; }
+  .unheard { border: 1px solid var(--silence); }
+}

@@ -20,3 +20,5 @@
 .watermark-flag span { border-radius: 6px 6px 0 6px; background: var(--watermark); }
 .now-flag { display: flex; translate: -1px; }
 .now-flag span { border-radius: 6px 6px 6px 0; background: var(--muted-foreground); }
+
+@media (forced-colors: active) { .waiting, .flags { forced-color-adjust: none; } }

@@ -53,3 +53,11 @@ polyline { fill: none; stroke: var(--tone); stroke-width: 1.5; opacity: 0.55; ve
 @media (max-width: 519px) {
   .readout span { min-height: 3lh; }
 }
+
+@media (forced-colors: active) {
+  .series-name::before, .choice, .actual, .ring { forced-color-adjust: none; }
+  .choice { border: 0; }
+  polyline { opacity: 1; }
+  .error-mark { border-top-style: dotted; }
+  .delay-mark { border-left-style: dotted; }
+}
