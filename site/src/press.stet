@@ -1,5 +1,5 @@
-// A press of the mouse or a finger. It's lost if its control moves before it ends, so whatever would
-// move the control waits.
+// A press of the mouse or a finger. It's lost if its control moves before it ends, so whatever
+// would move the control waits.
 
 pub var is_down = false
 
