@@ -1,20 +1,18 @@
-import test_tabs { BrowserTab, css, open_blank_tab, open_tab, role, wait }
-import ./page_helpers { open_paused, text_of }
+import test_tabs { BrowserTab, css, open_blank_tab, open_tab, wait }
+import ./page_helpers { open_paused, shown_clock, text_of }
 import ./rules/sales { Store }
 
 with test_tabs
-
-fn clock(tab: BrowserTab) -> Text { tab.texts(role(:timer))[0] }
 
 test "the day plays by itself, until it's paused" {
   tab = open_tab("/")
   wait(1050ms)
   tab.click("Pause")
-  expect clock(tab) == "09:24:40"
+  expect shown_clock(tab) == "09:24:40"
   wait(5s)
-  expect clock(tab) == "09:24:40"
+  expect shown_clock(tab) == "09:24:40"
   tab.click("Skip 1 min")
-  expect clock(tab) == "09:25:40" and tab.is_visible("Play")
+  expect shown_clock(tab) == "09:25:40" and tab.is_visible("Play")
 }
 
 test "at 60× a minute takes a second" {
@@ -22,7 +20,7 @@ test "at 60× a minute takes a second" {
   tab.click("60×")
   tab.click("Play")
   wait(1010ms)
-  expect clock(tab) == "09:25:30"
+  expect shown_clock(tab) == "09:25:30"
 }
 
 test "it starts paused for someone who has asked for less motion" {
@@ -30,7 +28,7 @@ test "it starts paused for someone who has asked for less motion" {
   tab.set_reduced_motion(true)
   tab.visit("/")
   wait(1s)
-  expect clock(tab) == "09:24:30"
+  expect shown_clock(tab) == "09:24:30"
 }
 
 test "the day ends with nothing missing, and a new one can be started" {
@@ -42,7 +40,7 @@ test "the day ends with nothing missing, and a new one can be started" {
   expect tab.is_visible("The day is over.")
   expect tab.is_disabled("Play") and tab.is_disabled("Skip 1 min")
   tab.click("New day")
-  expect clock(tab) == "09:24:30" and tab.is_enabled("Play")
+  expect shown_clock(tab) == "09:24:30" and tab.is_enabled("Play")
 }
 
 test "a new day looks the same whatever was done to the one before" {

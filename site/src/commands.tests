@@ -1,5 +1,5 @@
-import test_tabs { css, open_tab, role }
-import ./page_helpers { open_paused }
+import test_tabs { css, open_tab }
+import ./page_helpers { open_paused, shown_clock }
 
 with test_tabs
 
@@ -10,7 +10,7 @@ test "the keys switch a store, skip a minute and play" {
   tab.press("3")
   expect tab.is_checked("Harbor connected")
   tab.press("s")
-  expect tab.texts(role(:timer)) == ["09:25:30"]
+  expect shown_clock(tab) == "09:25:30"
   tab.press("p")
   expect tab.is_visible("Pause")
 }

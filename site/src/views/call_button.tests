@@ -1,5 +1,7 @@
 import test_tabs { BrowserTab, css }
-import ../page_helpers { open_paused, pick, read_at, shown_watermark, skip_minutes, text_of }
+import ../page_helpers {
+  copy_minute, open_paused, pick, read_at, shown_watermark, skip_minutes, text_of,
+}
 import ../rules/sales { Store }
 
 with test_tabs
@@ -15,11 +17,6 @@ fn call(tab: BrowserTab, minute: Str) {
 fn opening_of(tab: BrowserTab, minute: Str) -> Text {
   pick(tab, minute)
   text_of(tab, "#inspector ol li:first-child")
-}
-
-fn reply(tab: BrowserTab) -> Text {
-  tab.click("Copy a reply for the analyst")
-  tab.copied() else panic("nothing was copied")
 }
 
 test "a final minute has no button, and one that's going on has it disabled" {
@@ -50,7 +47,7 @@ test "it goes final in the next second, and its stragglers are corrections" {
     "1 sale from Airport, slow on the network +$16.28",
     "Total now $667.84",
   ]
-  expect reply(tab) == """
+  expect copy_minute(tab) == """
     09:23 was called final early, by hand, at 09:24:31, at $604.87. It's now $667.84, because of what arrived afterward:
     +$46.69: 2 sales from Summit, slow on the network
     +$16.28: 1 sale from Airport, slow on the network
@@ -95,7 +92,8 @@ test "earlier provisional minutes go final with it" {
   expect text_of(tab, "#call-note").starts_with("09:24 is about to be called final")
   skip_minutes(tab, 1)
   expect opening_of(tab, "09:24") == "Called final early, by hand, at 09:26:31 $613.54"
-  expect reply(tab).starts_with("09:24 was called final early, by hand, at 09:26:31, at $613.54.")
+  expect copy_minute(tab)
+    .starts_with("09:24 was called final early, by hand, at 09:26:31, at $613.54.")
   expect opening_of(tab, "09:25") == "Called final early, by hand, at 09:26:31 $335.15"
   expect opening_of(tab, "09:23").starts_with("Called final at 09:26:13 ")
   expect opening_of(tab, "09:26").starts_with("Counted so far")
@@ -121,7 +119,7 @@ test "a minute that would have gone final in that second anyway wasn't called by
   tab.type("Wait for stragglers", "0")
   skip_minutes(tab, 1)
   expect opening_of(tab, "09:23") == "Called final at 09:24:31 $604.87"
-  expect reply(tab).starts_with("09:23 was called final at 09:24:31, at $604.87.")
+  expect copy_minute(tab).starts_with("09:23 was called final at 09:24:31, at $604.87.")
 }
 
 test "a minute can be called without an idle store, and then lacks it" {

@@ -1,5 +1,5 @@
 import test_tabs { css }
-import ../page_helpers { open_paused, pick, skip_minutes, text_of }
+import ../page_helpers { copy_minute, open_paused, pick, skip_minutes, text_of }
 
 with test_tabs
 
@@ -13,8 +13,7 @@ test "it opens on the minute that changed most, and gives the reasons" {
     "Total now $797.71",
   ]
 
-  tab.click("Copy a reply for the analyst")
-  expect tab.copied() == """
+  expect copy_minute(tab) == """
     09:17 was called final at 09:18:53, at $590.33. It's now $797.71, because of what arrived afterward:
     +$156.99: 5 sales from Harbor, held up by an outage
     +$50.39: 1 sale from Summit, slow on the network
@@ -28,8 +27,7 @@ test "a minute that's picked while provisional is followed until it's final" {
   expect tab.texts(css("#inspector li"))
     == ["Counted so far $604.87", "Final when the watermark reaches 09:24:00"]
   expect text_of(tab, "#inspector .missing").starts_with("Another $62.97 ")
-  tab.click("Copy a reply for the analyst")
-  expect tab.copied() == "09:23 stands at $604.87, but is still provisional."
+  expect copy_minute(tab) == "09:23 stands at $604.87, but is still provisional."
 
   skip_minutes(tab, 3)
   expect text_of(tab, "#inspector .sum b") == "$667.84"
@@ -75,16 +73,14 @@ test "a final minute and its reply name a store that it lacks, until that store 
   skip_minutes(tab, 10)
   for name in ["09:23", "09:33"] {
     pick(tab, name)
-    tab.click("Copy a reply for the analyst")
-    reply = tab.copied() else panic("nothing was copied")
+    reply = copy_minute(tab)
     expect reply.starts_with(name) and not reply.contains("lacks")
     expect tab.count(css("#inspector .lacking")) == 0
   }
 
   pick(tab, "09:24")
   expect text_of(tab, "#inspector .lacking") == "It still lacks Mall, so expect more."
-  tab.click("Copy a reply for the analyst")
-  expect tab.copied()?.ends_with("\nIt still lacks Mall, so expect more.") == true
+  expect copy_minute(tab).ends_with("\nIt still lacks Mall, so expect more.")
 
   tab.click("Mall connected")
   expect tab.count(css("#inspector .lacking")) == 1

@@ -1,5 +1,7 @@
 import test_tabs { css }
-import ../page_helpers { open_paused, shown_watermark, skip_minutes, style_percent, text_of }
+import ../page_helpers {
+  open_paused, shown_clock, shown_watermark, skip_minutes, style_percent, text_of,
+}
 
 with test_tabs
 
@@ -71,7 +73,7 @@ test "when the day is over, no heartbeat is left on a line" {
   tab = open_paused()
   expect tab.count(css(".packet.heartbeat")) == 2
   tab.click("End the day")
-  expect text_of(tab, ".clock") == "17:00:53"
+  expect shown_clock(tab) == "17:00:53"
   expect text_of(tab, ".readout li:first-child").ends_with(", 2.31% short")
   expect tab.count(css(".packet")) == 0
 }

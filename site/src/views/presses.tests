@@ -1,11 +1,9 @@
 // A press does what its control says, though the page may change as it lands. These run in
 // Chromium, since it takes a layout for a control to move.
 import test_tabs { BrowserTab, css, open_blank_tab, wait }
-import ../page_helpers { text_of }
+import ../page_helpers { copy_account_button, copy_minute_button, text_of }
 
 with test_tabs
-
-const copy_account = "Copy this account for the analyst"
 
 type Pointer = mouse | finger
 
@@ -34,9 +32,9 @@ test "one press takes a typed time and copies its account" {
   pointer = each(Pointer.mouse, Pointer.finger)
   tab = open_for(pointer)
   press(tab, pointer, "Explain an analyst's report")
-  press(tab, pointer, copy_account)
+  press(tab, pointer, copy_account_button)
   tab.type("Read at", "09:10")
-  press(tab, pointer, copy_account)
+  press(tab, pointer, copy_account_button)
   expect tab.copied() == """
     Whole day, as read at 09:10:00: $6,596.87, Provisional.
     +$78.17: 3 sales already made, in minutes that were provisional
@@ -64,7 +62,7 @@ test "one press refuses a typed time and copies the account as it was" {
   pointer = each(Pointer.mouse, Pointer.finger)
   tab = open_for(pointer)
   tab.type("Read at", "noon")
-  press(tab, pointer, copy_account)
+  press(tab, pointer, copy_account_button)
   expect text_of(tab, "#report [role=alert]")
     == "That isn't a time such as 09:15 or 09:15:30. It's still read at 09:19:00."
   expect tab.copied()?.starts_with("Whole day, as read at 09:19:00: $11,205.37, Provisional.")
@@ -80,10 +78,10 @@ test "whatever is pressed after a time is typed, it's as if Enter had come first
     ("09:18:52", "09:15 +$108.84"),
     ("09:00", "09:00 hour"),
     ("09:19", "Whole day"),
-    ("09:24", copy_account),
+    ("09:24", copy_account_button),
     ("09:19", css("#corrections nav button", text: "2")),
     ("09:05", css("#totals td button", text: "09:22")),
-    ("09:19", "Copy a reply for the analyst"),
+    ("09:19", copy_minute_button),
     ("09:10", "Minute or state"),
     ("09:19", "Mall connected"),
     ("noon", "Read it now"),
@@ -115,8 +113,13 @@ test "a press copies the account that then shows, though the day is playing" {
   tab.click("Read it now")
   tab.click("60×")
   tab.click("Play")
-  tab.hover(copy_account)
-  if pointer == :mouse { tab.pointer_down() } else { tab.finger_down(copy_account, 20.0, 10.0) }
+  tab.hover(copy_account_button)
+  if pointer == :mouse {
+    tab.pointer_down()
+  } else {
+    tab.finger_down(copy_account_button, 20.0, 10.0)
+  }
+
   wait(300ms)
   shown = text_of(tab, "#account .sum b")
   if pointer == :mouse { tab.pointer_up() } else { tab.finger_up() }

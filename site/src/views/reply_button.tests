@@ -1,19 +1,8 @@
 // What the replies say may still happen to a total.
-import test_tabs { BrowserTab, wait }
-import ../page_helpers { open_paused, pick, skip_minutes, text_of }
+import test_tabs { wait }
+import ../page_helpers { copy_account, copy_minute, open_paused, pick, skip_minutes, text_of }
 
 with test_tabs
-
-fn copy_account(tab: BrowserTab) -> Text {
-  tab.click("Copy this account for the analyst")
-  tab.copied() else panic("nothing was copied")
-}
-
-fn copy_minute(tab: BrowserTab, minute: Str) -> Text {
-  pick(tab, minute)
-  tab.click("Copy a reply for the analyst")
-  tab.copied() else panic("nothing was copied")
-}
 
 test "the reply for an hour that has just gone Final says that it can still be corrected" {
   set_time_limit(120s)
@@ -44,11 +33,13 @@ test "a final minute's reply says that it can still be corrected, until the day 
   set_time_limit(120s)
   tab = open_paused()
   last_reason = "\n+$50.39: 1 sale from Summit, slow on the network"
-  expect copy_minute(tab, "09:17")
-    .ends_with("{last_reason}\nA late sale can still correct this total.")
-  expect copy_minute(tab, "09:23") == "09:23 stands at $604.87, but is still provisional."
+  pick(tab, "09:17")
+  expect copy_minute(tab).ends_with("{last_reason}\nA late sale can still correct this total.")
+  pick(tab, "09:23")
+  expect copy_minute(tab) == "09:23 stands at $604.87, but is still provisional."
   tab.click("End the day")
-  expect copy_minute(tab, "09:17").ends_with(last_reason)
+  pick(tab, "09:17")
+  expect copy_minute(tab).ends_with(last_reason)
   expect copy_account(tab)
     .ends_with("\nNow, at 17:00:53: $298,745.23, Final. No final minute lacks a store.")
 }
@@ -57,5 +48,6 @@ test "a reply that says to expect more ends there" {
   tab = open_paused()
   tab.click("Mall connected")
   skip_minutes(tab, 10)
-  expect copy_minute(tab, "09:30").ends_with("\nIt still lacks Mall, so expect more.")
+  pick(tab, "09:30")
+  expect copy_minute(tab).ends_with("\nIt still lacks Mall, so expect more.")
 }

@@ -1,5 +1,5 @@
 import test_tabs { becomes_true, css }
-import ../page_helpers { open_paused, read_at, text_of }
+import ../page_helpers { copy_account_button, open_paused, read_at, text_of }
 
 with test_tabs
 
@@ -18,7 +18,7 @@ test "the top of the page leads to the report, and Tab goes through all its cont
     "09:17 +$207.38",
     "09:16 +$122.48",
     "09:15 +$108.84",
-    "Copy this account for the analyst",
+    copy_account_button,
   ] {
     tab.press("tab")
     expect tab.is_focused(control)

@@ -1,12 +1,7 @@
 import test_tabs { BrowserTab, css }
-import ../page_helpers { open_paused, read_at, skip_minutes, text_of }
+import ../page_helpers { copy_account, open_paused, read_at, skip_minutes, text_of }
 
 with test_tabs
-
-fn copy_account(tab: BrowserTab) -> Text? {
-  tab.click("Copy this account for the analyst")
-  tab.copied()
-}
 
 test "it opens on the whole day's change since 09:19:00" {
   tab = open_paused()
