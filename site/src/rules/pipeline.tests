@@ -1,49 +1,43 @@
 import ./sales { Sale }
+import ./silence { pass, pipeline_after }
 
 const policy = Policy { wait: 10, idle_after: 600 }
-
-fn pass(edit pipeline: Pipeline, seconds: Int, rules: Policy = policy) {
-  for _ in 0..seconds { pipeline.tick(rules) }
-}
 
 fn hear_from_all(edit pipeline: Pipeline, stamp: Seconds) {
   for store in Store.all { _ = pipeline.receive(:heartbeat(store, stamp)) }
 }
 
 test "a minute is final when the watermark reaches its end, and not a second before" {
-  var pipeline = Pipeline()
-  pass(edit pipeline, 80)
+  var pipeline = pipeline_after(80, policy, silent: Store.all)
   hear_from_all(edit pipeline, 69)
-  pass(edit pipeline, 1)
+  pass(edit pipeline, 1, policy, silent: Store.all)
   expect pipeline.receive(:sale(Sale { id: 1, store: :mall, at: 59, cents: 400 }))
     == Outcome.on_time
 
   hear_from_all(edit pipeline, 70)
-  pass(edit pipeline, 1)
+  pass(edit pipeline, 1, policy, silent: Store.all)
   expect pipeline.ledger.finals == [Final { cents: 400, at: 82 }]
   expect pipeline.receive(:sale(Sale { id: 2, store: :mall, at: 59, cents: 5 })) == Outcome.late
   expect pipeline.receive(:sale(Sale { id: 3, store: :mall, at: 60, cents: 5 })) == Outcome.on_time
 }
 
 test "a leap of the watermark makes several minutes final at once" {
-  var pipeline = Pipeline()
-  pass(edit pipeline, 200)
+  var pipeline = pipeline_after(200, policy, silent: Store.all)
   hear_from_all(edit pipeline, 200)
-  pass(edit pipeline, 1)
+  pass(edit pipeline, 1, policy, silent: Store.all)
   expect pipeline.ledger.finals.map(first => first.at) == [201, 201, 201]
 }
 
 test "a store that's uploading old sales holds the watermark at the newest of them" {
-  var pipeline = Pipeline()
+  var pipeline = pipeline_after(300, policy, silent: Store.all)
   uploader = Store.all[each(0..5)]
-  pass(edit pipeline, 300)
   for store in Store.all {
     if store != uploader { _ = pipeline.receive(:heartbeat(store, 300)) }
   }
 
   for (id, at, watermark) in [(1, 69, 59), (2, 30, 59), (3, 130, 120)] {
     expect pipeline.receive(:sale(Sale { id, store: uploader, at, cents: 5 })) == Outcome.on_time
-    pass(edit pipeline, 1)
+    pass(edit pipeline, 1, policy, silent: Store.all)
     expect pipeline.watermark.time == watermark
   }
 
@@ -51,11 +45,10 @@ test "a store that's uploading old sales holds the watermark at the newest of th
 }
 
 test "a call by hand takes the watermark to that minute's end, and later sales are corrections" {
-  var pipeline = Pipeline()
-  pass(edit pipeline, 200)
+  var pipeline = pipeline_after(200, policy, silent: Store.all)
   hear_from_all(edit pipeline, 200)
   _ = pipeline.receive(:sale(Sale { id: 1, store: :mall, at: 130, cents: 400 }))
-  pass(edit pipeline, 1, rules: Policy { ..policy, wait: 120 })
+  pass(edit pipeline, 1, Policy { ..policy, wait: 120 }, silent: Store.all)
   pipeline.call_final(2)
   expect pipeline.watermark.time == 180
   expect pipeline.ledger.finals == [
@@ -71,9 +64,8 @@ test "a call by hand takes the watermark to that minute's end, and later sales a
 }
 
 test "a call by hand does nothing until each store's timestamps reach the minute's end" {
-  var pipeline = Pipeline()
+  var pipeline = pipeline_after(125, policy, silent: Store.all)
   behind = Store.all[each(0..5)]
-  pass(edit pipeline, 125)
   for store in Store.all {
     _ = pipeline.receive(:heartbeat(store, if store == behind { 119 } else { 125 }))
   }
@@ -86,10 +78,9 @@ test "a call by hand does nothing until each store's timestamps reach the minute
 }
 
 test "a call by hand does nothing when every store is idle" {
-  var pipeline = Pipeline()
-  pass(edit pipeline, 65)
+  var pipeline = pipeline_after(65, policy, silent: Store.all)
   hear_from_all(edit pipeline, 65)
-  pass(edit pipeline, 600)
+  pass(edit pipeline, 600, policy, silent: Store.all)
   pipeline.call_final(0)
   expect pipeline.watermark.time == 55
 }
@@ -119,8 +110,10 @@ test "whatever arrives in whatever order, the corrections keep a reader's copy r
         delivered.add(id)
       }
       :beat(store) => _ = pipeline.receive(:heartbeat(store, pipeline.now()))
-      :pass(tens, wait, idle_after) =>
-        pass(edit pipeline, tens * 10, rules: Policy { wait, idle_after: idle_after * 10 })
+      :pass(tens, wait, idle_after) => {
+        chosen = Policy { wait, idle_after: idle_after * 10 }
+        pass(edit pipeline, tens * 10, chosen, silent: Store.all)
+      }
       :call(minute) => pipeline.call_final(minute)
     }
 
