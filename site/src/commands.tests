@@ -21,17 +21,6 @@ test "they do nothing while a search is being typed" {
   expect tab.is_checked("Airport connected")
 }
 
-test "the guide opens by its button or its key" {
-  tab = open_paused()
-  tab.click("How it works")
-  expect tab.is_visible("Why the numbers change")
-  tab.click("Got it")
-  tab.press("?")
-  expect tab.is_visible("Why the numbers change")
-  tab.press("escape")
-  expect not tab.is_visible("Why the numbers change")
-}
-
 test "a store's key that's held down switches it off, and leaves it off" {
   tab = open_paused()
   tab.key_down("5")

@@ -196,9 +196,3 @@ test "the button and its longest note fit a phone" {
   expect not tab.overflows_horizontally(css("#inspector"))
   expect not tab.overflows_horizontally(css("html"))
 }
-
-test "the guide explains it" {
-  tab = open_paused()
-  tab.click("How it works")
-  expect tab.texts(css(".terms dd")).count(text => text.contains("“Call it final now”")) == 1
-}

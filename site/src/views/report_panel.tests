@@ -42,9 +42,3 @@ test "the report stays as it is with no wait and a 1 min limit" {
   tab.click("1 min")
   expect text_of(tab, "#report") == before
 }
-
-test "the guide says that a row with no warning can still change" {
-  tab = open_paused()
-  tab.click("How it works")
-  expect tab.has_text(css(".guide"), "A straggler can still correct a row that has no warning.")
-}

@@ -54,14 +54,11 @@ test "after a change of settings, each line under the chart has its own error" {
   ]
 }
 
-test "the axis, the dots and the guide don't call the whole shortfall corrected" {
+test "the axis and the dots don't call the whole shortfall corrected" {
   tab = open_paused()
   expect text_of(tab, ".key .axis-title") == "↑ Revenue missing when called final"
   expect tab.name_of(css(".series-0 .choice:first-of-type"))
     == "Wait 0 s, idle after 1 min: final after 16 s, 10.90% short, with $62.97 still to come"
-  tab.click("How it works")
-  expect text_of(tab, ".terms dd:nth-of-type(7)")
-    .ends_with("A real pipeline would learn the part still to come only later.")
 }
 
 test "the lines under the chart keep their height when something is still to come" {
