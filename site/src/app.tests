@@ -1,5 +1,5 @@
 import test_tabs { BrowserTab, css, open_blank_tab, open_tab, wait }
-import ./page_helpers { open_paused, shown_clock, text_of }
+import ./page_helpers { open_paused, pick, read_at, shown_clock, text_of }
 import ./rules/sales { Store }
 
 with test_tabs
@@ -70,6 +70,23 @@ test "a new day looks the same whatever was done to the one before" {
 
   for tab in [used, untouched] { tab.click("New day") }
   expect used.screen() == untouched.screen()
+}
+
+test "a new day keeps the speed and the pause, but not the wait or what was picked" {
+  tab = open_paused()
+  tab.click("60×")
+  tab.type("Wait for stragglers", "0")
+  pick(tab, "09:03")
+  tab.click("09:00 hour")
+  read_at(tab, "09:05")
+  tab.click("New day")
+  expect tab.is_visible("Play") and tab.attribute("60×", "aria-pressed") == "true"
+  expect tab.value("Wait for stragglers") == "40"
+  expect text_of(tab, "#question") == "Why did 09:16 change?"
+  expect text_of(tab, "#inspector :is(.final, .sum) b") == "$544.89 | $902.52"
+  expect text_of(tab, "#account h3") == "Whole day, since it was read"
+  expect text_of(tab, "#account li:is(.as-read, .sum)")
+    == "As read at 09:19:00 (Provisional) $12,349.19 | Now, at 09:24:30 (Provisional) $16,404.62"
 }
 
 test "the headline figures are the morning's" {

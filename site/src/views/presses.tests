@@ -1,7 +1,7 @@
 // A press does what its control says, though the page may change as it lands. These run in
 // Chromium, since it takes a layout for a control to move.
 import test_tabs { BrowserTab, css, open_blank_tab, wait }
-import ../page_helpers { copy_account_button, copy_minute_button, text_of }
+import ../page_helpers { copy_account_button, copy_minute_button, shown_clock, text_of }
 
 with test_tabs
 
@@ -126,4 +126,17 @@ test "a press copies the account that then shows, though the day is playing" {
   expect tab.copied()?.contains(": {shown}, Provisional. No final minute") == true
   wait(300ms)
   expect text_of(tab, "#account .sum b") != shown
+}
+
+test "the day stands still while a copy button is held, and goes on though it's let go elsewhere" {
+  tab = open_for(:mouse)
+  tab.hover(copy_minute_button)
+  tab.press("p")
+  tab.pointer_down()
+  wait(2s)
+  expect shown_clock(tab) == "09:24:30"
+  tab.hover(css("#question"))
+  tab.pointer_up()
+  wait(1050ms)
+  expect shown_clock(tab) == "09:24:40" and tab.copied() is none
 }
