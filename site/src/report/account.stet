@@ -1,6 +1,7 @@
 // How a row's total as read became its total now.
 import ../rules/sales { Seconds, Store }
-import ../sim/day { Day, Receipt }
+import ../sim/day { Day }
+import ../sim/receipts { Receipt }
 import ./explanation { Cause, cause_of, caution }
 import ./format
 import ./reading { Period, Reading, Row, counted_between }

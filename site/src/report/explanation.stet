@@ -2,7 +2,8 @@
 import ../rules/coverage { Coverage, lacks }
 import ../rules/ledger { Final }
 import ../rules/sales { Store }
-import ../sim/day { Day, Fate, Receipt, cents_in }
+import ../sim/day { Day }
+import ../sim/receipts { Fate, Receipt, cents_in }
 import ./format
 import ./minutes { Minute }
 

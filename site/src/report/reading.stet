@@ -2,7 +2,8 @@
 import ../rules/coverage { lacks }
 import ../rules/pipeline { Pipeline }
 import ../rules/sales { Seconds, Store }
-import ../sim/day { Day, Receipt, counted_in }
+import ../sim/day { Day, counted_in }
+import ../sim/receipts { Receipt }
 import ./format
 
 // Hours are numbered from 0, as minutes are.

@@ -3,7 +3,8 @@
 import ../rules/ledger { change_in }
 import ../rules/pipeline { Pipeline }
 import ../rules/what_if { Score }
-import ../sim/day { Day, Receipt, cents_in, taken_before }
+import ../sim/day { Day }
+import ../sim/receipts { Receipt, cents_in, taken_before }
 
 // What the tills took in some minutes, and how much of that is still in a store or on a line.
 pub data Takings { cents: Int = 0, to_come_cents: Int = 0 }

@@ -1,7 +1,7 @@
 import ../rules/sales { Store }
-import ../sim/day { idle_limits }
 import ../sim/meddling { Meddling, Tens, meddle }
 import ../sim/opening { first_seed, morning }
+import ../sim/settings { idle_limits }
 
 fn point_of(chart: Chart, policy: Policy) -> Point? {
   chart.curves.flat_map(curve => curve.choices).first_where(it => it.policy == policy)?.point

@@ -9,31 +9,11 @@ import ../rules/sales { Message, Sale, Seconds, Store }
 import ../rules/watermark { Policy, Source, Watermark }
 import ../rules/what_if { WhatIf }
 import ./link { Conditions, Connection, Link, Percent, longest_retry }
+import ./receipts { Receipt, cents_in, taken_before }
+import ./settings { idle_limits, usual_policy, waits }
 import ./tills
 
 pub const trading_minutes = 8 * 60
-pub const usual_policy = Policy { wait: 40, idle_after: 180 }
-
-// These are the settings that can be chosen, in seconds.
-pub const wait_step = 10
-pub const longest_wait = 120
-const waits = List.filled_by(longest_wait / wait_step + 1, step => step * wait_step)
-pub const idle_limits: List<Int> = [60, 180, 600]
-
-pub type Fate = on_the_way | on_time | late
-
-// What has become of a sale. `was_held` says that an outage kept it in its store for a while.
-pub data Receipt {
-  sale: Sale,
-  was_held: Bool,
-  fate: Fate = :on_the_way,
-  arrived_at: Seconds? = none,
-  copies_dropped: Int = 0,
-}
-
-pub fn Receipt.had_arrived(self, second: Int) -> Bool { @arrived_at is some(at) and at <= second }
-
-pub fn Receipt.arrived_after(self, second: Int) -> Bool { @arrived_at is some(at) and at > second }
 
 pub type Day {
   pub readonly minutes: Size,
@@ -186,14 +166,6 @@ spec fn is_none_lost(receipts: [Receipt], links: [Link], arriving: [Message]) ->
 
 spec fn was_rung_up(receipts: [Receipt], sale: Sale) -> Bool {
   0 <= sale.id < receipts.size and receipts[sale.id].sale == sale
-}
-
-pub spec fn cents_in(receipts: [Receipt], minute: Int, fate: Fate) -> Int {
-  receipts.sum(it => if it.fate == fate and it.sale.minute() == minute { it.sale.cents } else { 0 })
-}
-
-pub spec fn taken_before(receipts: [Receipt], minute: Int) -> Int {
-  receipts.sum(it => if it.sale.minute() < minute { it.sale.cents } else { 0 })
 }
 
 pub fn Day.new(seed: Int, minutes: Size = trading_minutes) -> Day {

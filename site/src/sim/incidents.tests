@@ -1,6 +1,6 @@
 import ../rules/watermark { Policy }
-import ./day { idle_limits }
 import ./meddling { Tens }
+import ./settings { idle_limits }
 
 // Plays a short day with one incident, and says whether any store was ever declared idle.
 fn play(incident: Incident, seed: Int, idle_after: Int) -> (Day, Bool) {

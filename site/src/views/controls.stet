@@ -1,8 +1,9 @@
 // The pipeline's settings, and the ways to make trouble for it.
 import ../report/format
 import ../session
-import ../sim/day { Day, idle_limits, longest_wait, wait_step }
+import ../sim/day { Day }
 import ../sim/incidents { Incident }
+import ../sim/settings { idle_limits, longest_wait, wait_step }
 
 pub view Controls(day: Day) {
   <div class="controls">

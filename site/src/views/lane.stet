@@ -2,8 +2,9 @@
 import ../report/explanation { describe_sale }
 import ../rules/sales { Sale, Store }
 import ../session
-import ../sim/day { Day, Receipt }
+import ../sim/day { Day }
 import ../sim/link { Link, Packet }
+import ../sim/receipts { Receipt }
 import ./track { Frame, Track, percent_of }
 
 pub view Lane(day: Day, store: Store, frame: Frame) {
