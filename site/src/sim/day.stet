@@ -13,6 +13,8 @@ import ./receipts { Receipt, cents_in, taken_before }
 import ./settings { idle_limits, usual_policy, waits }
 import ./tills
 
+part day/past
+
 pub const trading_minutes = 8 * 60
 
 pub type Day {
@@ -25,7 +27,7 @@ pub type Day {
   pub readonly receipts: List<Receipt> = [],
   pub readonly copies_dropped: Int = 0,
   pub readonly cents_on_the_way: Int = 0,
-  // The pipeline's coverage at each earlier second, which it doesn't remember itself.
+  // This has an item for each earlier second (day/past.stet).
   past: List<Coverage> = [],
   // The latest minute that she has asked, in this second, to have called final by hand.
   asked: Size? = none,
@@ -70,15 +72,7 @@ pub type Day {
   }
   // The other policies are scored on the very seconds and messages that the pipeline has had.
   claim @what_if.history == @pipeline.history and @what_if.minutes == @minutes
-  // It has a record of each earlier second, and knows when each counted sale arrived.
-  claim @past.size == @pipeline.watermark.now
-  claim every receipt in @receipts {
-    if receipt.arrived_at is some(at) {
-      receipt.fate != :on_the_way and at <= @pipeline.watermark.now
-    } else {
-      receipt.fate == :on_the_way
-    }
-  }
+  claim is_fully_recorded(@past, @receipts, @pipeline.watermark.now)
   // No arrival is backdated, and nothing changes what it recalls of a second that it has shown.
   claim every method { keeps_arrivals(old @receipts, @receipts, old @past.size) }
   claim every pub method {
@@ -111,44 +105,6 @@ pub spec fn Day.follows(self, earlier: Day) -> Bool {
     and @minutes == earlier.minutes
     and continues(@pipeline.history, earlier.pipeline.history)
     and keeps_takings(earlier.receipts, @receipts, earlier.pipeline.watermark.now)
-}
-
-// The day's records of the second `then.now()` have the totals and the coverage of that pipeline.
-pub spec fn Day.recalls(self, then: Pipeline) -> Bool {
-  is_on_record(then, @pipeline, @past, @receipts)
-}
-
-// Every method keeps what's recalled, so a day recalls each pipeline that it has ever shown.
-pub proof fn recalls_the_present(day: Day) { claim day.recalls(day.pipeline) }
-
-spec fn is_on_record(
-  then: Pipeline,
-  present: Pipeline,
-  past: [Coverage],
-  receipts: [Receipt],
-) -> Bool {
-  second = then.watermark.now
-  if second >= past.size { return identical(then, present) }
-
-  past[second].describes(then) and every minute: Int {
-    then.ledger.total(minute) == counted_in(receipts, minute, second)
-  }
-}
-
-pub spec fn counted_in(receipts: [Receipt], minute: Int, second: Int) -> Int {
-  receipts.sum(it => if it.sale.minute() == minute and it.arrived_at is some(at) and at <= second {
-    it.sale.cents
-  } else {
-    0
-  })
-}
-
-spec fn keeps_arrivals(before: [Receipt], after: [Receipt], until: Int) -> Bool {
-  every second in 0..until {
-    every minute: Int {
-      counted_in(after, minute, second) == counted_in(before, minute, second)
-    }
-  }
 }
 
 spec fn keeps_takings(before: [Receipt], after: [Receipt], until: Int) -> Bool {
@@ -236,15 +192,6 @@ pub fn Day.receipts_between(self, from: Int, to: Int) -> [Receipt] {
   prove @receipts[end..].filter(it => from <= it.sale.at < to) == []
   prove found.filter(it => from <= it.sale.at < to) == found
   found
-}
-
-pub fn Day.coverage_at(self, second: Seconds) -> Coverage {
-  require second <= @now()
-  claim every then: Pipeline {
-    if @recalls(then) and then.now() == second { result.describes(then) }
-  }
-
-  if second == @now() { Coverage.of(@pipeline) } else { @past[second] }
 }
 
 // After closing time the stores stay connected, so that the day can end.
@@ -392,10 +339,7 @@ fn Day.tick(edit self) {
         == Source { ..was, is_idle: was.is_idle or @now() - was.heard_at >= @policy.idle_after }
   }
 
-  prove every minute: Int {
-    @pipeline.ledger.total(minute) == counted_in(@receipts, minute, @past.size)
-  }
-
+  proof arrivals_give_the_totals(self)
   due = @due_call()
   @asked = none
   @past.push(Coverage.of(@pipeline))
