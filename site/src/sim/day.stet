@@ -13,7 +13,7 @@ import ./receipts { Receipt, cents_in, taken_before }
 import ./settings { idle_limits, usual_policy, waits }
 import ./tills
 
-part day/past
+part day/hand_call, day/past
 
 pub const trading_minutes = 8 * 60
 
@@ -29,8 +29,8 @@ pub type Day {
   pub readonly cents_on_the_way: Int = 0,
   // This has an item for each earlier second (day/past.stet).
   past: List<Coverage> = [],
-  // The latest minute that she has asked, in this second, to have called final by hand.
-  asked: Size? = none,
+  // This minute is to be called final by hand in the next second (day/hand_call.stet).
+  pending_call: Size? = none,
   resending_until: Seconds = 0,
   jammed_until: Seconds = 0,
   links: List<Link>,
@@ -96,8 +96,8 @@ pub type Day {
   }
   // Only the passing of time reaches the pipeline at all.
   claim every pub method except [run, run_to_end] { identical(@pipeline, old @pipeline) }
-  // Nothing but a press asks for a call by hand.
-  claim every pub method except [call_final, run, run_to_end] { @asked == old @asked }
+  // Nothing but `call_final` asks for a call by hand.
+  claim every pub method except [call_final, run, run_to_end] { @pending_call == old @pending_call }
 
 // What the claims above say of a day, after anything has been done to `earlier`.
 pub spec fn Day.follows(self, earlier: Day) -> Bool {
@@ -125,7 +125,7 @@ spec fn was_rung_up(receipts: [Receipt], sale: Sale) -> Bool {
 }
 
 pub fn Day.new(seed: Int, minutes: Size = trading_minutes) -> Day {
-  claim result.now() == 0 and result.receipts.is_empty() and result.asked is none
+  claim result.now() == 0 and result.receipts.is_empty() and result.pending_call is none
 
   Day {
     minutes,
@@ -207,58 +207,6 @@ pub fn Day.resend_recent(edit self) {
 
 pub fn Day.jam(edit self, seconds: Seconds) { @jammed_until = @now() + seconds }
 
-// Like a new setting, this takes effect in the next second.
-pub fn Day.call_final(edit self, minute: Size) {
-  // It changes no total and no setting.
-  claim identical(self, Day { ..old self, asked: @asked })
-  claim @called_to()
-    == if can_be_called(@pipeline.watermark, @policy, 60 * (minute + 1)) {
-      max((old self).called_to(), 60 * (minute + 1))
-    } else {
-      (old self).called_to()
-    }
-
-  // A press that's refused isn't kept for later.
-  claim @asked == old @asked or @called_to() == 60 * (minute + 1)
-
-  if obstacle(@pipeline, @policy, minute) is none and not @is_about_to_call(minute) {
-    @asked = minute
-  }
-}
-
-// The idle limit may have been lowered since she asked, so the obstacles are looked at again.
-fn Day.due_call(self) -> Size? {
-  minute = try @asked
-  if obstacle(@pipeline, @policy, minute) is none { minute } else { none }
-}
-
-pub fn Day.is_about_to_call(self, minute: Int) -> Bool {
-  claim result == (@pipeline.watermark.time < 60 * (minute + 1) <= @called_to())
-
-  @due_call() is some(last) and @pipeline.ledger.finals.size <= minute <= last
-}
-
-// Where a press is about to take the watermark, or 0 if none is.
-spec fn Day.called_to(self) -> Int {
-  minute = @asked else return 0
-  if can_be_called(@pipeline.watermark, @policy, 60 * (minute + 1)) { 60 * (minute + 1) } else { 0 }
-}
-
-// The first second has made final what was about to be called, and has used up the press. Of the
-// minutes that have gone final, just those that it made early are marked as called by hand.
-spec fn Day.has_answered_press(self, earlier: Day) -> Bool {
-  (was, finals) = (earlier.pipeline.watermark, @pipeline.ledger.finals)
-  if @pipeline.watermark.now == was.now { return identical(self, earlier) }
-
-  @asked is none
-    and @pipeline.watermark.time >= earlier.called_to()
-    and every minute in earlier.pipeline.ledger.finals.size..finals.size {
-      end = 60 * (minute + 1)
-      finals[minute].by_hand == (was.next_time(earlier.policy) < end <= earlier.called_to())
-        and (end > earlier.called_to() or finals[minute].at == was.now + 1)
-    }
-}
-
 pub fn Day.run(edit self, seconds: Int) {
   claim @is_over() or @now() == old @now() + max(seconds, 0)
   claim @policy == old @policy and @follows(old self)
@@ -266,9 +214,9 @@ pub fn Day.run(edit self, seconds: Int) {
     old @pipeline.watermark,
     @pipeline.watermark,
     @policy,
-    (old self).called_to(),
+    (old self).due_call_end(),
   )
-  claim @has_answered_press(old self)
+  claim @has_made_due_call(old self)
   claim @kept_offline_stores_silent(old self)
 
   for _ in 0..seconds {
@@ -283,7 +231,7 @@ spec fn silent_stores_held(
   before: Watermark,
   after: Watermark,
   policy: Policy,
-  called_to: Int,
+  due_call_end: Int,
 ) -> Bool {
   every store: Store {
     (was, source) = (before.source(store), after.source(store))
@@ -291,7 +239,7 @@ spec fn silent_stores_held(
         and not was.is_idle
         and after.now - was.heard_at < policy.idle_after {
       source == was
-        and after.time <= max(max(before.time, was.latest - policy.wait), called_to)
+        and after.time <= max(max(before.time, was.latest - policy.wait), due_call_end)
         and after.time <= max(before.time, was.latest)
     }
   }
@@ -312,17 +260,17 @@ spec fn Day.kept_offline_stores_silent(self, earlier: Day) -> Bool {
 
 pub fn Day.run_to_end(edit self) {
   claim @is_over() and @policy == old @policy
-  claim @has_answered_press(old self)
+  claim @has_made_due_call(old self)
 
   while not @is_over() { @tick() }
 }
 
 fn Day.tick(edit self) {
-  // Each second moves the watermark as the day's own settings say, or as far as a press asked.
+  // Each second moves the watermark as the day's own settings say, or as far as a due call goes.
   claim @now() == old @now() + 1 and @policy == old @policy
   claim @pipeline.watermark.time
-    == max((old @pipeline.watermark).next_time(@policy), (old self).called_to())
-  claim @has_answered_press(old self)
+    == max((old @pipeline.watermark).next_time(@policy), (old self).due_call_end())
+  claim @has_made_due_call(old self)
   claim @kept_offline_stores_silent(old self)
   claim if is_none_lost(old @receipts, old @links, []) { is_none_lost(@receipts, @links, []) }
 
@@ -341,7 +289,7 @@ fn Day.tick(edit self) {
 
   proof arrivals_give_the_totals(self)
   due = @due_call()
-  @asked = none
+  @pending_call = none
   @past.push(Coverage.of(@pipeline))
 
   // The ordinary second goes first, so that a call is left only the minutes that it makes early.
@@ -354,7 +302,7 @@ fn Day.tick(edit self) {
 
 fn Day.run_store(edit self, store: Store, conditions: Conditions) {
   claim has_only_heard(old @pipeline.watermark, @pipeline.watermark) and @policy == old @policy
-  claim @asked == old @asked
+  claim @pending_call == old @pending_call
   claim @kept_offline_stores_silent(old self)
   claim if is_none_lost(old @receipts, old @links, []) { is_none_lost(@receipts, @links, []) }
 
@@ -371,7 +319,7 @@ spec fn has_only_heard(before: Watermark, after: Watermark) -> Bool {
 // Runs a store's line for this second, and delivers what arrives.
 fn Day.run_line(edit self, store: Store, conditions: Conditions) {
   claim has_only_heard(old @pipeline.watermark, @pipeline.watermark) and @policy == old @policy
-  claim @asked == old @asked
+  claim @pending_call == old @pending_call
   claim @kept_offline_stores_silent(old self)
   claim if is_none_lost(old @receipts, old @links, []) { is_none_lost(@receipts, @links, []) }
 

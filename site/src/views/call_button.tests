@@ -138,7 +138,7 @@ test "a minute can be called without an idle store, and then lacks it" {
   expect text_of(tab, ".readout li:last-child").contains(", 9.22% short")
 }
 
-test "a new day forgets a press" {
+test "a new day forgets a pending call" {
   (pressed, untouched) = (open_paused(), open_paused())
   call(pressed, "09:23")
   for tab in [pressed, untouched] {
