@@ -3,7 +3,7 @@
 import random { Rng }
 import ../rules/coverage { Coverage, lacks }
 import ../rules/hand_call { can_be_called, obstacle }
-import ../rules/ledger { Outcome, change_in }
+import ../rules/ledger { Ledger, Outcome, change_in }
 import ../rules/pipeline { Pipeline, continues }
 import ../rules/sales { Message, Sale, Seconds, Store }
 import ../rules/watermark { Policy, Source, Watermark }
@@ -13,7 +13,7 @@ import ./receipts { Receipt, cents_in, taken_before }
 import ./settings { idle_limits, usual_policy, waits }
 import ./tills
 
-part day/hand_call, day/past
+part day/claims, day/hand_call, day/past
 
 pub const trading_minutes = 8 * 60
 
@@ -37,42 +37,22 @@ pub type Day {
   // The customers have their own generator, so nothing that's done to the lines changes the sales.
   customers: Rng,
 }
-  claim @links.size == Store.all.size
-  claim every store: Store { @links[Int(store)].store == store }
-  // Each sale has its own id, and once it has arrived, it's counted just as it was rung up.
-  claim every id, receipt in @receipts { receipt.sale.id == id }
-  claim every id, receipt in @receipts {
-    @pipeline.ledger.counted.has(id) == (receipt.fate != :on_the_way)
-  }
-  claim every _, sale in @pipeline.ledger.counted { was_rung_up(@receipts, sale) }
-  // Nothing is sold after closing time, in a minute that the page would never show.
-  claim every receipt in @receipts { receipt.sale.at < 60 * @minutes }
-  // The lines have no sales but those that were rung up.
-  claim every link in @links {
-    every sale: Sale {
-      if link.may_deliver(sale) { was_rung_up(@receipts, sale) }
-    }
-  }
-  // So the receipts, from which the page explains a minute, agree with the books.
-  claim every minute: Int {
-    @pipeline.ledger.total(minute)
-      == cents_in(@receipts, minute, :on_time) + cents_in(@receipts, minute, :late)
-  }
-  claim every minute: Int {
-    change_in(@pipeline.ledger.corrections, minute) == cents_in(@receipts, minute, :late)
-  }
-  claim @receipts.size - @pipeline.ledger.counted.size
-    == @receipts.count(it => it.fate == :on_the_way)
-  claim @cents_on_the_way
-    == @receipts.sum(it => if it.fate == :on_the_way { it.sale.cents } else { 0 })
-  // The receipts are in order of time, so that they can be searched.
-  claim every receipt in @receipts { receipt.sale.at <= @pipeline.watermark.now }
-  claim every later in 0..@receipts.size {
-    every earlier in 0..later { @receipts[earlier].sale.at <= @receipts[later].sale.at }
-  }
+  // These always hold. day/claims.stet and day/past.stet spell them out.
+  claim are_lines_sound(@links, @receipts)
+  claim are_receipts_in_order(@receipts, @pipeline.watermark.now, @minutes)
+  claim do_receipts_match_ledger(@receipts, @pipeline.ledger)
+  claim @cents_on_the_way == cents_yet_to_arrive(@receipts)
+  claim is_fully_recorded(@past, @receipts, @pipeline.watermark.now)
   // The other policies are scored on the very seconds and messages that the pipeline has had.
   claim @what_if.history == @pipeline.history and @what_if.minutes == @minutes
-  claim is_fully_recorded(@past, @receipts, @pipeline.watermark.now)
+  // Whatever is done to a day, its watermark doesn't move backward, and what was reported stays.
+  claim every method { @pipeline.follows(old @pipeline) }
+  // Nor is its past changed: events are only added, and no sale goes into a minute that has ended.
+  claim every method {
+    @minutes == old @minutes
+      and continues(@pipeline.history, old @pipeline.history)
+      and keeps_takings(old @receipts, @receipts, old @pipeline.watermark.now)
+  }
   // No arrival is backdated, and nothing changes what it recalls of a second that it has shown.
   claim every method { keeps_arrivals(old @receipts, @receipts, old @past.size) }
   claim every pub method {
@@ -82,47 +62,13 @@ pub type Day {
       }
     }
   }
-  // Whatever is done to a day, its watermark doesn't move backward, and what was reported stays.
-  claim every method { @pipeline.follows(old @pipeline) }
-  // Nor is its past changed: events are only added, and no sale goes into a minute that has ended.
-  claim every method {
-    @minutes == old @minutes
-      and continues(@pipeline.history, old @pipeline.history)
-      and keeps_takings(old @receipts, @receipts, old @pipeline.watermark.now)
-  }
   // No sale is lost on its way.
   claim every pub method {
     if is_none_lost(old @receipts, old @links, []) { is_none_lost(@receipts, @links, []) }
   }
-  // Only the passing of time reaches the pipeline at all.
+  // Only the passing of time reaches the pipeline, and only `call_final` asks for a call by hand.
   claim every pub method except [run, run_to_end] { identical(@pipeline, old @pipeline) }
-  // Nothing but `call_final` asks for a call by hand.
   claim every pub method except [call_final, run, run_to_end] { @pending_call == old @pending_call }
-
-// What the claims above say of a day, after anything has been done to `earlier`.
-pub spec fn Day.follows(self, earlier: Day) -> Bool {
-  @pipeline.follows(earlier.pipeline)
-    and @minutes == earlier.minutes
-    and continues(@pipeline.history, earlier.pipeline.history)
-    and keeps_takings(earlier.receipts, @receipts, earlier.pipeline.watermark.now)
-}
-
-spec fn keeps_takings(before: [Receipt], after: [Receipt], until: Int) -> Bool {
-  every minute in 0..=until / 60 { taken_before(after, minute) == taken_before(before, minute) }
-}
-
-// Each sale that hasn't been counted is still on its store's line, or among those `arriving` now.
-spec fn is_none_lost(receipts: [Receipt], links: [Link], arriving: [Message]) -> Bool {
-  links.size == Store.all.size and every receipt in receipts {
-    receipt.fate != :on_the_way
-      or links[Int(receipt.sale.store)].carries(receipt.sale)
-      or arriving.has(:sale(receipt.sale))
-  }
-}
-
-spec fn was_rung_up(receipts: [Receipt], sale: Sale) -> Bool {
-  0 <= sale.id < receipts.size and receipts[sale.id].sale == sale
-}
 
 pub fn Day.new(seed: Int, minutes: Size = trading_minutes) -> Day {
   claim result.now() == 0 and result.receipts.is_empty() and result.pending_call is none
@@ -136,19 +82,120 @@ pub fn Day.new(seed: Int, minutes: Size = trading_minutes) -> Day {
   }
 }
 
-pub fn Day.now(self) -> Seconds { @pipeline.now() }
+// Lets one second pass, in which the pipeline's clock moves and then each store has its turn.
+fn Day.tick(edit self) {
+  // It moves the watermark as the day's own settings say, or as far as a due call goes.
+  claim @now() == old @now() + 1 and @policy == old @policy
+  claim @pipeline.watermark.time
+    == max((old @pipeline.watermark).next_time(@policy), (old self).due_call_end())
+  claim @has_made_due_call(old self)
+  claim @kept_offline_stores_silent(old self)
+  claim @has_lost_no_sale(old self)
+  claim has_declared_idle(old @pipeline.watermark, @pipeline.watermark, @policy)
 
-pub fn Day.link(self, store: Store) -> read Link { @links[Int(store)] }
+  // What arrives in it doesn't count for the second that has ended.
+  claim @recalls_as_much_as(old self)
 
-pub fn Day.minutes_begun(self) -> Size { min(@now() / 60 + 1, @minutes) }
+  proof arrivals_give_the_totals(self)
+  due = @due_call()
+  @pending_call = none
+  @past.push(Coverage.of(@pipeline))
 
-pub fn Day.is_open(self) -> Bool { @now() < 60 * @minutes }
+  // The ordinary second goes first, so that a call is left only the minutes that it makes early.
+  @pipeline.tick(@policy)
+  if due is some(minute) { @pipeline.call_final(minute) }
+  @what_if.tick()
+  conditions = Conditions { duplicate_percent: @duplicate_percent, is_jammed: @is_jammed() }
+  for store in Store.all { @run_store(store, conditions) }
+}
 
-pub fn Day.is_resending(self) -> Bool { @now() < @resending_until }
+fn Day.run_store(edit self, store: Store, conditions: Conditions) {
+  claim has_only_heard(old @pipeline.watermark, @pipeline.watermark) and @policy == old @policy
+  claim @pending_call == old @pending_call
+  claim @kept_offline_stores_silent(old self)
+  claim @has_lost_no_sale(old self)
 
-pub fn Day.is_jammed(self) -> Bool { @now() < @jammed_until }
+  if @is_open() { @trade(store, conditions) } else { @links[Int(store)].connection = :online }
+  @run_line(store, conditions)
+}
 
-pub fn Day.sales_on_the_way(self) -> Int { @receipts.size - @pipeline.ledger.counted.size }
+fn Day.trade(edit self, store: Store, conditions: Conditions) {
+  proved require @is_open()
+
+  // A sale is stamped with the time when it happened.
+  claim every receipt in @receipts[old @receipts.size..] { receipt.sale.at == @now() }
+
+  cents = tills.ring_up(store, @now(), edit @customers) else return
+  sale = Sale { id: @receipts.size, store, at: @now(), cents }
+  @receipts.push(Receipt { sale, was_held: @link(store).is_blocked() })
+  @cents_on_the_way += cents
+  @links[Int(store)].send(sale, conditions)
+}
+
+// Runs a store's line for this second, and delivers what arrives.
+fn Day.run_line(edit self, store: Store, conditions: Conditions) {
+  claim has_only_heard(old @pipeline.watermark, @pipeline.watermark) and @policy == old @policy
+  claim @pending_call == old @pending_call
+  claim @kept_offline_stores_silent(old self)
+  claim @has_lost_no_sale(old self)
+
+  arrived = @links[Int(store)].tick(@now(), conditions)
+  for index, message in arrived {
+    invariant if is_none_lost(old @receipts, old @links, []) {
+      is_none_lost(@receipts, @links, arrived[index..])
+    }
+
+    @deliver(message)
+  }
+}
+
+fn Day.deliver(edit self, message: Message) {
+  proved require if message is :sale(sale) { was_rung_up(@receipts, sale) }
+  claim identical(@links, old @links) and @receipts.size == old @receipts.size
+  claim every id, receipt in @receipts {
+    if receipt.fate == :on_the_way {
+      receipt == (old @receipts)[id] and message != :sale(receipt.sale)
+    }
+  }
+
+  received = @pipeline.receive(message)
+  @what_if.receive(message, received == Outcome.duplicate)
+  outcome = received else return
+  :sale(sale) = message else return
+  if outcome == :duplicate {
+    @receipts[sale.id].copies_dropped += 1
+    @copies_dropped += 1
+  } else {
+    @receipts[sale.id].fate = if outcome == :late { :late } else { :on_time }
+    @receipts[sale.id].arrived_at = @pipeline.now()
+    @cents_on_the_way -= sale.cents
+  }
+}
+
+pub fn Day.run(edit self, seconds: Int) {
+  claim @is_over() or @now() == old @now() + max(seconds, 0)
+  claim @policy == old @policy and @follows(old self)
+  claim silent_stores_held(
+    old @pipeline.watermark,
+    @pipeline.watermark,
+    @policy,
+    (old self).due_call_end(),
+  )
+  claim @has_made_due_call(old self)
+  claim @kept_offline_stores_silent(old self)
+
+  for _ in 0..seconds {
+    if @is_over() { return }
+    @tick()
+  }
+}
+
+pub fn Day.run_to_end(edit self) {
+  claim @is_over() and @policy == old @policy
+  claim @has_made_due_call(old self)
+
+  while not @is_over() { @tick() }
+}
 
 // The day is over once its last minute is final, its last sale is in, and each store has been heard
 // up to the end of the final minutes.
@@ -181,6 +228,20 @@ pub fn Day.is_over(self) -> Bool {
     and Store.all.all(store => @pipeline.watermark.source(store).latest >= 60 * final_minutes)
 }
 
+pub fn Day.now(self) -> Seconds { @pipeline.now() }
+
+pub fn Day.link(self, store: Store) -> read Link { @links[Int(store)] }
+
+pub fn Day.minutes_begun(self) -> Size { min(@now() / 60 + 1, @minutes) }
+
+pub fn Day.is_open(self) -> Bool { @now() < 60 * @minutes }
+
+pub fn Day.is_resending(self) -> Bool { @now() < @resending_until }
+
+pub fn Day.is_jammed(self) -> Bool { @now() < @jammed_until }
+
+pub fn Day.sales_on_the_way(self) -> Int { @receipts.size - @pipeline.ledger.counted.size }
+
 // The sales made from the second `from` up to, but not in, the second `to`.
 pub fn Day.receipts_between(self, from: Int, to: Int) -> [Receipt] {
   claim result == @receipts.filter(it => from <= it.sale.at < to)
@@ -206,165 +267,3 @@ pub fn Day.resend_recent(edit self) {
 }
 
 pub fn Day.jam(edit self, seconds: Seconds) { @jammed_until = @now() + seconds }
-
-pub fn Day.run(edit self, seconds: Int) {
-  claim @is_over() or @now() == old @now() + max(seconds, 0)
-  claim @policy == old @policy and @follows(old self)
-  claim silent_stores_held(
-    old @pipeline.watermark,
-    @pipeline.watermark,
-    @policy,
-    (old self).due_call_end(),
-  )
-  claim @has_made_due_call(old self)
-  claim @kept_offline_stores_silent(old self)
-
-  for _ in 0..seconds {
-    if @is_over() { return }
-    @tick()
-  }
-}
-
-// A store that wasn't heard in between has held the watermark, unless it was already idle or its
-// silence has reached the limit. A call by hand skips the wait, but never passes its timestamp.
-spec fn silent_stores_held(
-  before: Watermark,
-  after: Watermark,
-  policy: Policy,
-  due_call_end: Int,
-) -> Bool {
-  every store: Store {
-    (was, source) = (before.source(store), after.source(store))
-    if source.heard_at <= before.now
-        and not was.is_idle
-        and after.now - was.heard_at < policy.idle_after {
-      source == was
-        and after.time <= max(max(before.time, was.latest - policy.wait), due_call_end)
-        and after.time <= max(before.time, was.latest)
-    }
-  }
-}
-
-// Before closing time, a store that's offline stays so, and isn't heard once its line has emptied.
-spec fn Day.kept_offline_stores_silent(self, earlier: Day) -> Bool {
-  every store: Store {
-    (was, link) = (earlier.links[Int(store)], @links[Int(store)])
-    if was.is_dead_at(@pipeline.watermark.now) and @pipeline.watermark.now < 60 * @minutes {
-      link.connection == was.connection
-        and link.packets.is_empty()
-        and @pipeline.watermark.source(store).heard_at
-          == earlier.pipeline.watermark.source(store).heard_at
-    }
-  }
-}
-
-pub fn Day.run_to_end(edit self) {
-  claim @is_over() and @policy == old @policy
-  claim @has_made_due_call(old self)
-
-  while not @is_over() { @tick() }
-}
-
-fn Day.tick(edit self) {
-  // Each second moves the watermark as the day's own settings say, or as far as a due call goes.
-  claim @now() == old @now() + 1 and @policy == old @policy
-  claim @pipeline.watermark.time
-    == max((old @pipeline.watermark).next_time(@policy), (old self).due_call_end())
-  claim @has_made_due_call(old self)
-  claim @kept_offline_stores_silent(old self)
-  claim if is_none_lost(old @receipts, old @links, []) { is_none_lost(@receipts, @links, []) }
-
-  // What arrives in it doesn't count for the second that has ended.
-  claim every then: Pipeline {
-    if (old self).recalls(then) { @recalls(then) }
-  }
-
-  // A store that isn't heard in it is declared idle by the day's own limit.
-  claim every store: Store {
-    (was, source) = ((old @pipeline.watermark).source(store), @pipeline.watermark.source(store))
-    source.heard_at == @now()
-      or source
-        == Source { ..was, is_idle: was.is_idle or @now() - was.heard_at >= @policy.idle_after }
-  }
-
-  proof arrivals_give_the_totals(self)
-  due = @due_call()
-  @pending_call = none
-  @past.push(Coverage.of(@pipeline))
-
-  // The ordinary second goes first, so that a call is left only the minutes that it makes early.
-  @pipeline.tick(@policy)
-  if due is some(minute) { @pipeline.call_final(minute) }
-  @what_if.tick()
-  conditions = Conditions { duplicate_percent: @duplicate_percent, is_jammed: @is_jammed() }
-  for store in Store.all { @run_store(store, conditions) }
-}
-
-fn Day.run_store(edit self, store: Store, conditions: Conditions) {
-  claim has_only_heard(old @pipeline.watermark, @pipeline.watermark) and @policy == old @policy
-  claim @pending_call == old @pending_call
-  claim @kept_offline_stores_silent(old self)
-  claim if is_none_lost(old @receipts, old @links, []) { is_none_lost(@receipts, @links, []) }
-
-  if @is_open() { @trade(store, conditions) } else { @links[Int(store)].connection = :online }
-  @run_line(store, conditions)
-}
-
-spec fn has_only_heard(before: Watermark, after: Watermark) -> Bool {
-  after.now == before.now and after.time == before.time and every store: Store {
-    after.source(store) == before.source(store) or after.source(store).heard_at == after.now
-  }
-}
-
-// Runs a store's line for this second, and delivers what arrives.
-fn Day.run_line(edit self, store: Store, conditions: Conditions) {
-  claim has_only_heard(old @pipeline.watermark, @pipeline.watermark) and @policy == old @policy
-  claim @pending_call == old @pending_call
-  claim @kept_offline_stores_silent(old self)
-  claim if is_none_lost(old @receipts, old @links, []) { is_none_lost(@receipts, @links, []) }
-
-  arrived = @links[Int(store)].tick(@now(), conditions)
-  for index, message in arrived {
-    invariant if is_none_lost(old @receipts, old @links, []) {
-      is_none_lost(@receipts, @links, arrived[index..])
-    }
-
-    @deliver(message)
-  }
-}
-
-fn Day.trade(edit self, store: Store, conditions: Conditions) {
-  proved require @is_open()
-
-  // A sale is stamped with the time when it happened.
-  claim every receipt in @receipts[old @receipts.size..] { receipt.sale.at == @now() }
-
-  cents = tills.ring_up(store, @now(), edit @customers) else return
-  sale = Sale { id: @receipts.size, store, at: @now(), cents }
-  @receipts.push(Receipt { sale, was_held: @link(store).is_blocked() })
-  @cents_on_the_way += cents
-  @links[Int(store)].send(sale, conditions)
-}
-
-fn Day.deliver(edit self, message: Message) {
-  proved require if message is :sale(sale) { was_rung_up(@receipts, sale) }
-  claim identical(@links, old @links) and @receipts.size == old @receipts.size
-  claim every id, receipt in @receipts {
-    if receipt.fate == :on_the_way {
-      receipt == (old @receipts)[id] and message != :sale(receipt.sale)
-    }
-  }
-
-  received = @pipeline.receive(message)
-  @what_if.receive(message, received == Outcome.duplicate)
-  outcome = received else return
-  :sale(sale) = message else return
-  if outcome == :duplicate {
-    @receipts[sale.id].copies_dropped += 1
-    @copies_dropped += 1
-  } else {
-    @receipts[sale.id].fate = if outcome == :late { :late } else { :on_time }
-    @receipts[sale.id].arrived_at = @pipeline.now()
-    @cents_on_the_way -= sale.cents
-  }
-}

@@ -1,6 +1,5 @@
 import ../rules/what_if { Score, Trial }
 import ./meddling { Meddling, Tens, meddle }
-import ./opening { first_seed, morning }
 import ./receipts { Fate }
 
 test "whatever is done to it, a day ends with every total equal to the tills'" (

@@ -18,6 +18,12 @@ pub spec fn Day.recalls(self, then: Pipeline) -> Bool {
   is_on_record(then, @pipeline, @past, @receipts)
 }
 
+spec fn Day.recalls_as_much_as(self, earlier: Day) -> Bool {
+  every then: Pipeline {
+    if earlier.recalls(then) { @recalls(then) }
+  }
+}
+
 // Every method keeps what's recalled, so a day recalls each pipeline that it has ever shown.
 pub proof fn recalls_the_present(day: Day) { claim day.recalls(day.pipeline) }
 
