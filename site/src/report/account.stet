@@ -1,17 +1,13 @@
 // How a row's total as read became its total now.
-import ../rules/sales { Seconds, Store }
+import ../rules/sales { Seconds }
 import ../sim/day { Day }
 import ../sim/receipts { Receipt }
-import ./explanation { Cause, cause_of, caution }
+import ./explanation { caution }
 import ./format
 import ./reading { Period, Reading, Row, counted_between }
+import ./reasons { Origin, Reason, correction_by, tally }
 
 const minutes_offered = 3
-
-// Why a sale wasn't in the report when it was read.
-pub type Origin = correction(Store, Cause) | already_made | made_since
-
-pub data Line { key origin: Origin, sales: Int = 0, cents: Int = 0 }
 
 // What corrections have added to a minute that was final when it was read.
 pub data ChangedMinute { key number: Size, cents: Int }
@@ -20,7 +16,7 @@ pub data Account {
   read_at: Seconds,
   now: Seconds,
   row: Row,
-  lines: List<Line>,
+  reasons: List<Reason>,
   most_changed: List<ChangedMinute>,
   is_day_over: Bool,
 }
@@ -28,16 +24,17 @@ pub data Account {
 pub fn Account.of(day: Day, period: Period, read_at: Seconds) -> Account {
   claim result.row.period == period and result.row.describes(day, read_at)
 
-  // The total as read plus the lines is the total now, to the cent.
-  claim result.row.as_read.cents + result.lines.sum(line => line.cents) == result.row.now.cents
+  // The total as read plus the reasons is the total now, to the cent.
+  claim result.row.as_read.cents + result.reasons.sum(reason => reason.cents)
+    == result.row.now.cents
 
-  // The lines count as many sales as have arrived for the row since, and none of them is empty.
-  claim result.lines.sum(line => line.sales) == day.receipts.count(
+  // The reasons count as many sales as have arrived for the row since, and none of them is empty.
+  claim result.reasons.sum(reason => reason.sales) == day.receipts.count(
     it => period.start() <= it.sale.minute() < period.end(day.minutes)
       and it.arrived_at is some(at)
       and at > read_at
   )
-  claim every line in result.lines { line.sales > 0 and line.cents > 0 }
+  claim every reason in result.reasons { reason.sales > 0 and reason.cents > 0 }
 
   final_minutes = day.coverage_at(read_at).final_minutes
   (start, end) = (period.start(), period.end(day.minutes))
@@ -55,7 +52,7 @@ pub fn Account.of(day: Day, period: Period, read_at: Seconds) -> Account {
     read_at,
     now: day.now(),
     row: Row.of(day, period, read_at),
-    lines: lines_for(receipts, read_at, final_minutes),
+    reasons: reasons_for(receipts, read_at, final_minutes),
     most_changed: most_changed(receipts, read_at, final_minutes),
     is_day_over: day.is_over(),
   }
@@ -63,41 +60,28 @@ pub fn Account.of(day: Day, period: Period, read_at: Seconds) -> Account {
 
 fn origin_of(receipt: Receipt, read_at: Seconds, final_minutes: Size) -> Origin {
   sale = receipt.sale
-  if sale.minute() < final_minutes { return :correction(sale.store, cause_of(receipt)) }
+  if sale.minute() < final_minutes { return correction_by(receipt) }
 
   if sale.at <= read_at { :already_made } else { :made_since }
 }
 
-fn lines_for(receipts: [Receipt], read_at: Seconds, final_minutes: Size) -> List<Line> {
-  claim result.sum(line => line.cents) == cents_after(receipts, read_at)
-  claim result.sum(line => line.sales) == receipts.count(it => it.arrived_after(read_at))
-  claim every line in result { line.sales > 0 and line.cents > 0 }
+fn reasons_for(receipts: [Receipt], read_at: Seconds, final_minutes: Size) -> List<Reason> {
+  claim result.sum(reason => reason.cents) == cents_after(receipts, read_at)
+  claim result.sum(reason => reason.sales) == receipts.count(it => it.arrived_after(read_at))
+  claim every reason in result { reason.sales > 0 and reason.cents > 0 }
 
-  var lines = Map<Origin, Line>()
-  for index, receipt in receipts {
-    invariant lines.values().sum(line => line.cents) == cents_after(receipts[..index], read_at)
-    invariant lines.values().sum(line => line.sales)
-      == receipts[..index].count(it => it.arrived_after(read_at))
-    invariant every _, line in lines { line.sales > 0 and line.cents > 0 }
-
-    if not receipt.arrived_after(read_at) { continue }
-
-    origin = origin_of(receipt, read_at, final_minutes)
-    edit line = lines.get_or_insert(origin, Line { origin })
-    line.sales += 1
-    line.cents += receipt.sale.cents
-  }
-
-  lines.values().sorted_by(line => line.rank())
+  tally(receipts, it => it.arrived_after(read_at), it => origin_of(it, read_at, final_minutes))
+    .sorted_by(reason => rank(reason))
 }
 
 spec fn cents_after(receipts: [Receipt], second: Seconds) -> Int {
   receipts.sum(it => if it.arrived_after(second) { it.sale.cents } else { 0 })
 }
 
-fn Line.rank(self) -> (Int, Int, Text, Bool) {
-  match @origin {
-    :correction(store, cause) => (1, -@cents, store.label, cause != :outage)
+// The largest corrections come first, and a tie goes by store name and then to an outage.
+fn rank(reason: Reason) -> (Int, Int, Text, Bool) {
+  match reason.origin {
+    :correction(store, cause) => (1, -reason.cents, store.label, cause != :outage)
     :already_made => (2, 0, "", false)
     :made_since => (3, 0, "", false)
   }
@@ -119,12 +103,12 @@ fn most_changed(receipts: [Receipt], read_at: Seconds, final_minutes: Size) -> L
   changed
 }
 
-pub fn Line.text(self) -> Text {
-  sales = @sales.with_noun("sale", "sales")
-  match @origin {
-    :correction(store, cause) => "{sales} from {store.label}, {cause.phrase}, in final minutes"
-    :already_made => "{sales} already made, in minutes that were provisional"
-    :made_since => "{sales} made since"
+// An account covers provisional minutes too, so it says where its corrections were.
+pub fn describe_reason(reason: Reason) -> Text {
+  if reason.origin is :correction(_, _) {
+    "{reason.text()}, in final minutes"
+  } else {
+    reason.text()
   }
 }
 
@@ -136,8 +120,11 @@ pub fn Account.warning(self) -> Text? { "It lacks {try @row.now.lacking()}, so e
 pub fn Account.reply(self) -> Text {
   var text = "{@row.period.name()}, as read at {summary(@read_at, @row.as_read)}"
   if @row.as_read.lacking() is some(stores) { text += " It lacked {stores}." }
-  for line in @lines { text += "\n+{format.dollars(line.cents)}: {line.text()}" }
-  if @lines.is_empty() { text += "\n{unchanged}" }
+  for reason in @reasons {
+    text += "\n+{format.dollars(reason.cents)}: {describe_reason(reason)}"
+  }
+
+  if @reasons.is_empty() { text += "\n{unchanged}" }
   text += "\nNow, at {summary(@now, @row.now)}"
   if @warning() is some(warning) { return "{text} {warning}" }
 

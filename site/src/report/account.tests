@@ -1,24 +1,26 @@
-import ../rules/sales { Sale }
+import ../rules/sales { Sale, Store }
 import ../rules/watermark { Policy }
 import ../sim/meddling { Meddling, meddle }
 import ../sim/opening
 import ./explanation { explain }
+import ./fates { Cause }
 
 fn opened() -> Day { opening.morning(opening.first_seed) }
 
-fn lines_at(day: Day, read_at: Seconds, period: Period = :whole_day) -> List<(Origin, Int, Int)> {
-  Account.of(day, period, read_at).lines.map(line => (line.origin, line.cents, line.sales))
+fn reasons_at(day: Day, read_at: Seconds, period: Period = :whole_day) -> List<(Origin, Int, Int)> {
+  Account.of(day, period, read_at).reasons
+    .map(reason => (reason.origin, reason.cents, reason.sales))
 }
 
 test "a minute's later sales are corrections from the second when it goes final" {
-  expect lines_at(opened(), 18 * 60 + 53) == [
+  expect reasons_at(opened(), 18 * 60 + 53) == [
     (:correction(:harbor, :outage), 388_31, 13),
     (:correction(:summit, :straggler), 50_39, 1),
     (:correction(:airport, :straggler), 21_15, 1),
     (:already_made, 344_25, 13),
     (:made_since, 3586_13, 150),
   ]
-  expect lines_at(opened(), 18 * 60 + 52) == [
+  expect reasons_at(opened(), 18 * 60 + 52) == [
     (:correction(:harbor, :outage), 231_32, 8),
     (:correction(:airport, :straggler), 21_15, 1),
     (:already_made, 551_63, 19),
@@ -27,7 +29,7 @@ test "a minute's later sales are corrections from the second when it goes final"
 }
 
 test "at opening time, every sale is made since" {
-  expect lines_at(opened(), 0) == [(:made_since, 15424_43, 642)]
+  expect reasons_at(opened(), 0) == [(:made_since, 15424_43, 642)]
 }
 
 test "with every store off, no minute goes final without one, and none is corrected" {
@@ -40,7 +42,7 @@ test "with every store off, no minute goes final without one, and none is correc
   account = Account.of(day, :whole_day, read_at)
   expect account.row.as_read.cents == 15550_75 and account.row.as_read.gaps.is_empty()
   expect account.row.now.cents == 22756_13 and account.most_changed.is_empty()
-  expect lines_at(day, read_at) == [(:already_made, 5947_09, 259), (:made_since, 1258_29, 51)]
+  expect reasons_at(day, read_at) == [(:already_made, 5947_09, 259), (:made_since, 1258_29, 51)]
 }
 
 test "the ten o'clock hour has changed since noon by Harbor's outage alone" {
@@ -53,7 +55,7 @@ test "the ten o'clock hour has changed since noon by Harbor's outage alone" {
     +$8,996.06: 317 sales from Harbor, held up by an outage, in final minutes
     Now, at {format.clock(day.now())}: $38,164.83, Final. No final minute lacks a store.
     """
-  expect lines_at(day, noon, period: :hour(3))
+  expect reasons_at(day, noon, period: :hour(3))
     == [(:already_made, 38_35, 2), (:made_since, 38624_58, 1676)]
 }
 
@@ -62,7 +64,7 @@ fn late(store: Store, cause: Cause, minute: Size, cents: Int) -> Receipt {
   Receipt { sale, was_held: cause == :outage, fate: :late, arrived_at: 1000 }
 }
 
-test "tied lines go by store and then Outage first, and the earlier of tied minutes wins" {
+test "tied reasons go by store and then Outage first, and the earlier of tied minutes wins" {
   receipts = [
     late(:mall, :straggler, 3, 500),
     late(:mall, :outage, 2, 500),
@@ -71,7 +73,7 @@ test "tied lines go by store and then Outage first, and the earlier of tied minu
     late(:airport, :outage, 11, 900),
     late(:airport, :outage, 10, 800),
   ]
-  expect lines_for(receipts, 600, 10).map(line => line.origin) == [
+  expect reasons_for(receipts, 600, 10).map(reason => reason.origin) == [
     :correction(:summit, :straggler),
     :correction(:airport, :straggler),
     :correction(:mall, :outage),
@@ -102,10 +104,10 @@ test "an account is the difference between the ledger then and the ledger now" (
 
   (account, ledger) = (Account.of(day, :whole_day, read_at), day.pipeline.ledger)
   added = ledger.counted.values().filter(sale => not then.counted.has(sale.id))
-  expect account.lines.sum(line => line.sales) == added.size
-  expect account.lines.sum(line => line.cents) == account.row.change()
-  for line in account.lines {
-    sales = added.filter(sale => match line.origin {
+  expect account.reasons.sum(reason => reason.sales) == added.size
+  expect account.reasons.sum(reason => reason.cents) == account.row.change()
+  for reason in account.reasons {
+    sales = added.filter(sale => match reason.origin {
       :correction(store, cause) => then.is_final(sale.minute())
         and sale.store == store
         and day.receipts[sale.id].was_held == (cause == :outage)
@@ -113,7 +115,9 @@ test "an account is the difference between the ledger then and the ledger now" (
       :made_since => sale.at > read_at
     })
 
-    expect line.sales == sales.size and line.sales > 0 and line.cents == sales.sum(it => it.cents)
+    expect reason.sales == sales.size
+      and reason.sales > 0
+      and reason.cents == sales.sum(it => it.cents)
   }
 
   changes = List.filled_by(then.finals.size, it => (then.total(it) - ledger.total(it), it))

@@ -6,40 +6,12 @@ import ../sim/day { Day }
 import ../sim/receipts { Fate, Receipt, cents_in }
 import ./format
 import ./minutes { Minute }
-
-pub table Cause | label: Str  | phrase: Str {
-  outage        | "Outage"    | "held up by an outage"
-  straggler     | "Straggler" | "slow on the network"
-}
-
-pub fn cause_of(receipt: Receipt) -> Cause {
-  if receipt.was_held { :outage } else { :straggler }
-}
-
-pub fn describe_sale(receipt: Receipt) -> Text {
-  fate = match receipt.fate {
-    :on_the_way => "not yet arrived"
-    :on_time => "counted in time"
-    :late => "counted as a correction"
-  }
-
-  text = "{format.dollars(receipt.sale.cents)} at {format.clock(receipt.sale.at)}, {fate}"
-  if receipt.copies_dropped == 0 { return text }
-
-  "{text}, {receipt.copies_dropped.with_noun("duplicate", "duplicates")} dropped"
-}
+import ./reasons { Reason, correction_by, tally }
 
 // The words that follow "called final", in the panel and in the reply.
 pub fn how_called(first: Final) -> Text {
   when = "at {format.clock(first.at)}"
   if first.by_hand { "early, by hand, {when}" } else { when }
-}
-
-// The late sales that share a store and a cause.
-pub data Reason { store: Store, cause: Cause, sales: Int = 0, cents: Int = 0 }
-
-pub fn Reason.text(self) -> Text {
-  "{@sales.with_noun("sale", "sales")} from {@store.label}, {@cause.phrase}"
 }
 
 // `missing_cents` is what was sold in the minute and still hasn't arrived.
@@ -65,23 +37,9 @@ pub fn explain(day: Day, number: Size) -> Explanation {
     result.lacking.has(store) == lacks(day.pipeline, number, store)
   }
 
-  var reasons = Map<(Store, Cause), Reason>(), missing_cents = 0
   receipts = day.receipts_between(60 * number, 60 * number + 60)
   prove every fate: Fate {
     cents_with(receipts, fate) == cents_in(day.receipts, number, fate)
-  }
-
-  for index, receipt in receipts {
-    invariant missing_cents == cents_with(receipts[..index], :on_the_way)
-    invariant reasons.values().sum(it => it.cents) == cents_with(receipts[..index], :late)
-
-    if receipt.fate == :on_the_way { missing_cents += receipt.sale.cents }
-    if receipt.fate != :late { continue }
-
-    (store, cause) = (receipt.sale.store, cause_of(receipt))
-    edit reason = reasons.get_or_insert((store, cause), Reason { store, cause })
-    reason.sales += 1
-    reason.cents += receipt.sale.cents
   }
 
   // Each sale has one of the three fates.
@@ -90,11 +48,13 @@ pub fn explain(day: Day, number: Size) -> Explanation {
       + cents_in(day.receipts, number, :on_time)
       + cents_in(day.receipts, number, :late)
 
+  late = tally(receipts, it => it.fate == :late, it => correction_by(it))
   covered = Coverage.of(day.pipeline)
   Explanation {
     minute: minutes.summarize(day.pipeline, number),
-    reasons: reasons.values().sorted_by(reason => -reason.cents),
-    missing_cents,
+    // The sort is stable, so a tie goes to the reason with the earlier sale.
+    reasons: late.sorted_by(reason => -reason.cents),
+    missing_cents: receipts.sum(it => if it.fate == :on_the_way { it.sale.cents } else { 0 }),
     lacking: Store.all.filter(store => covered.minutes_lacking(store, number, number + 1) > 0),
     is_day_over: day.is_over(),
   }

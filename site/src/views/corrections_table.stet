@@ -1,7 +1,7 @@
 // Every change that has been made to a final total.
 import fields
 import extra/data_table { Query, column }
-import ../report/explanation { Cause, cause_of }
+import ../report/fates { Cause, cause_of }
 import ../report/format
 import ../session
 import ../sim/day { Day }

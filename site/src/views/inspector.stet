@@ -68,7 +68,7 @@ view History(answer: Explanation) {
       <Entry class="final" amount={format.dollars(first.cents)}>
         "Called final {how_called(first)}"
       </Entry>
-      for reason in answer.reasons key (reason.store, reason.cause) {
+      for reason in answer.reasons {
         <Entry class="late" amount="+{format.dollars(reason.cents)}">{reason.text()}</Entry>
       }
       <Entry class="sum" amount={format.dollars(answer.minute.cents)}>

@@ -1,5 +1,5 @@
 // A store's row of the timeline: a dot for each sale, and its line to the pipeline.
-import ../report/explanation { describe_sale }
+import ../report/fates { describe_sale }
 import ../rules/sales { Sale, Store }
 import ../session
 import ../sim/day { Day }

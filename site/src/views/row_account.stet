@@ -1,7 +1,8 @@
 // How the picked row's total as read became its total now.
-import ../report/account { Account, ChangedMinute, Origin, unchanged }
+import ../report/account { Account, ChangedMinute, describe_reason, unchanged }
 import ../report/format
 import ../report/reading { Reading }
+import ../report/reasons { Origin }
 import ../session
 import ./entries { Entries, Entry }
 import ./reply_button { ReplyButton }
@@ -23,14 +24,14 @@ pub view RowAccount(answer: Account) {
         title="As read at {format.clock(answer.read_at)}"
         total={answer.row.as_read}
       />
-      for line in answer.lines {
-        <Entry class={tone(line.origin)} amount="+{format.dollars(line.cents)}">
-          {line.text()}
+      for reason in answer.reasons {
+        <Entry class={tone(reason.origin)} amount="+{format.dollars(reason.cents)}">
+          {describe_reason(reason)}
         </Entry>
       }
       <Total class="sum" title="Now, at {format.clock(answer.now)}" total={answer.row.now}/>
     </Entries>
-    if answer.lines.is_empty() { <p class="unchanged">{unchanged}</p> }
+    if answer.reasons.is_empty() { <p class="unchanged">{unchanged}</p> }
     if answer.warning() is some(text) { <Warning>{text}</Warning> }
     if not answer.most_changed.is_empty() { <MostChanged minutes={answer.most_changed}/> }
     <footer>
@@ -43,7 +44,8 @@ view Total(title: Str, total: Reading, ...li) {
   <Entry amount={format.dollars(total.cents)} ...>"{title} ({total.state.label})"</Entry>
 }
 
-// A change is often a sliver of the total, so a second bar enlarges it, with a part for each line.
+// A change is often a sliver of the total, so a second bar enlarges it, with a part for each
+// reason.
 view Picture(answer: Account) {
   live row = answer.row
   live read_percent = if @row.change() == 0 {
@@ -66,8 +68,8 @@ view Picture(answer: Account) {
     </svg>
     if @row.change() > 0 {
       <div class="parts">
-        for line in answer.lines {
-          <i class={tone(line.origin)} style.flex-grow={line.cents}></i>
+        for reason in answer.reasons {
+          <i class={tone(reason.origin)} style.flex-grow={reason.cents}></i>
         }
       </div>
       <figcaption>"What was added, enlarged, in the order of the lines below"</figcaption>

@@ -65,7 +65,7 @@ fn percent_of_picture(tab: BrowserTab, selector: Str) -> F64 {
   100.0 * tab.bounding_box(css("#account figure {selector}")).width / whole
 }
 
-test "the picture draws the total as read, and each line, to scale" {
+test "the picture draws the total as read, and each reason, to scale" {
   tab = open_paused()
   expect percent_of_picture(tab, ".as-read").to_fixed(1) == "72.6"
   parts = [1, 2, 3, 4].map(place => percent_of_picture(tab, "i:nth-child({place})"))

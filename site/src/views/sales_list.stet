@@ -1,5 +1,5 @@
 // A minute's sales, one by one. It's the keyboard's way to what the lanes' dots say when hovered.
-import ../report/explanation { describe_sale }
+import ../report/fates { describe_sale }
 import ../sim/day { Day }
 
 pub view SalesList(day: Day, minute: Size) {
