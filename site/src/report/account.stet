@@ -2,8 +2,9 @@
 import ../rules/sales { Seconds }
 import ../sim/day { Day }
 import ../sim/receipts { Receipt }
-import ./explanation { caution }
 import ./format
+import ./gaps { describe_gaps }
+import ./outlook { Outlook, caution }
 import ./reading { Period, Reading, Row, counted_between }
 import ./reasons { Origin, Reason, correction_by, tally }
 
@@ -114,23 +115,29 @@ pub fn describe_reason(reason: Reason) -> Text {
 
 pub const unchanged = "Nothing has changed in its total since it was read."
 
-pub fn Account.warning(self) -> Text? { "It lacks {try @row.now.lacking()}, so expect more." }
+pub fn Account.warning(self) -> Text? {
+  "It lacks {try describe_gaps(@row.now.gaps)}, so expect more."
+}
 
 // A message to paste.
 pub fn Account.reply(self) -> Text {
+  lacks_none = "No final minute lacks a store."
+  match Outlook.of(@warning(), @row.now.state == :final, @is_day_over) {
+    :expect_more(warning) => "{@reply_body()} {warning}"
+    :can_be_corrected => "{@reply_body()} {lacks_none}\n{caution}"
+    :nothing_to_add => "{@reply_body()} {lacks_none}"
+  }
+}
+
+fn Account.reply_body(self) -> Text {
   var text = "{@row.period.name()}, as read at {summary(@read_at, @row.as_read)}"
-  if @row.as_read.lacking() is some(stores) { text += " It lacked {stores}." }
+  if describe_gaps(@row.as_read.gaps) is some(stores) { text += " It lacked {stores}." }
   for reason in @reasons {
     text += "\n+{format.dollars(reason.cents)}: {describe_reason(reason)}"
   }
 
   if @reasons.is_empty() { text += "\n{unchanged}" }
-  text += "\nNow, at {summary(@now, @row.now)}"
-  if @warning() is some(warning) { return "{text} {warning}" }
-
-  text += " No final minute lacks a store."
-  if @row.now.state == :final and not @is_day_over { text += "\n{caution}" }
-  text
+  "{text}\nNow, at {summary(@now, @row.now)}"
 }
 
 fn summary(at: Seconds, total: Reading) -> Text {

@@ -5,7 +5,9 @@ import ../rules/sales { Store }
 import ../sim/day { Day }
 import ../sim/receipts { Fate, Receipt, cents_in }
 import ./format
+import ./gaps { Gap, gaps_in }
 import ./minutes { Minute }
+import ./outlook { Outlook, caution }
 import ./reasons { Reason, correction_by, tally }
 
 // The words that follow "called final", in the panel and in the reply.
@@ -19,7 +21,7 @@ pub data Explanation {
   minute: Minute,
   reasons: List<Reason>,
   missing_cents: Int,
-  lacking: List<Store>,
+  gaps: List<Gap>,
   is_day_over: Bool,
 }
 
@@ -34,7 +36,7 @@ pub fn explain(day: Day, number: Size) -> Explanation {
     == day.receipts.sum(it => if it.sale.minute() == number { it.sale.cents } else { 0 })
 
   claim every store: Store {
-    result.lacking.has(store) == lacks(day.pipeline, number, store)
+    result.gaps.any(gap => gap.store == store) == lacks(day.pipeline, number, store)
   }
 
   receipts = day.receipts_between(60 * number, 60 * number + 60)
@@ -49,13 +51,12 @@ pub fn explain(day: Day, number: Size) -> Explanation {
       + cents_in(day.receipts, number, :late)
 
   late = tally(receipts, it => it.fate == :late, it => correction_by(it))
-  covered = Coverage.of(day.pipeline)
   Explanation {
     minute: minutes.summarize(day.pipeline, number),
     // The sort is stable, so a tie goes to the reason with the earlier sale.
     reasons: late.sorted_by(reason => -reason.cents),
     missing_cents: receipts.sum(it => if it.fate == :on_the_way { it.sale.cents } else { 0 }),
-    lacking: Store.all.filter(store => covered.minutes_lacking(store, number, number + 1) > 0),
+    gaps: gaps_in(Coverage.of(day.pipeline), number, number + 1),
     is_day_over: day.is_over(),
   }
 }
@@ -65,22 +66,21 @@ spec fn cents_with(receipts: [Receipt], fate: Fate) -> Int {
 }
 
 pub fn Explanation.warning(self) -> Text? {
-  if @lacking.is_empty() { return none }
+  if @gaps.is_empty() { return none }
 
-  "It still lacks {format.names(@lacking.map(store => store.label))}, so expect more."
+  "It still lacks {format.names(@gaps.map(gap => gap.store.label))}, so expect more."
 }
-
-// The last line of a reply for a final total that lacks no store, until the day is over.
-pub const caution = "A late sale can still correct this total."
 
 // A message to paste. It leaves out what's still missing, which a real pipeline wouldn't know.
 pub fn Explanation.reply(self) -> Text {
-  if @warning() is some(warning) { return "{@history()}\n{warning}" }
-
-  if @minute.first is none or @is_day_over { @history() } else { "{@history()}\n{caution}" }
+  match Outlook.of(@warning(), @minute.first is not none, @is_day_over) {
+    :expect_more(warning) => "{@reply_body()}\n{warning}"
+    :can_be_corrected => "{@reply_body()}\n{caution}"
+    :nothing_to_add => @reply_body()
+  }
 }
 
-fn Explanation.history(self) -> Text {
+fn Explanation.reply_body(self) -> Text {
   (name, total) = (format.minute_name(@minute.number), format.dollars(@minute.cents))
   first = @minute.first else return "{name} stands at {total}, but is still provisional."
   opening = "{name} was called final {how_called(first)}, at {format.dollars(first.cents)}."

@@ -1,10 +1,11 @@
 // The analyst's report: what an hour or the whole day stood at, at any second so far.
 import ../rules/coverage { lacks }
 import ../rules/pipeline { Pipeline }
-import ../rules/sales { Seconds, Store }
+import ../rules/sales { Seconds }
 import ../sim/day { Day, counted_in }
 import ../sim/receipts { Receipt }
 import ./format
+import ./gaps { Gap, gaps_in }
 
 // Hours are numbered from 0, as minutes are.
 pub type Period = hour(Size) | whole_day
@@ -26,13 +27,6 @@ pub table State | label: Str {
   not_begun     | "Not begun"
   provisional   | "Provisional"
   final         | "Final"
-}
-
-// This many final minutes lack the store.
-pub data Gap { key store: Store, minutes: Int }
-
-pub fn Gap.text(self) -> Text {
-  "{@store.label} for {@minutes.with_noun("minute", "minutes")}"
 }
 
 pub data Reading { cents: Int, state: State, gaps: List<Gap> }
@@ -59,7 +53,6 @@ pub fn Reading.of(day: Day, period: Period, at: Seconds) -> Reading {
 
   (start, end) = (period.start(), period.end(day.minutes))
   coverage = day.coverage_at(at)
-  gaps = Store.all.map(store => Gap { store, minutes: coverage.minutes_lacking(store, start, end) })
   Reading {
     cents: total_at(day, start, end, at),
     state: if at < 60 * start {
@@ -69,7 +62,7 @@ pub fn Reading.of(day: Day, period: Period, at: Seconds) -> Reading {
     } else {
       :final
     },
-    gaps: gaps.filter(gap => gap.minutes > 0),
+    gaps: gaps_in(coverage, start, end),
   }
 }
 
@@ -117,13 +110,6 @@ proof fn minutes_add_up(day: Day, then: Pipeline, start: Int, end: Int) {
     minutes_add_up(day, then, start, end - 1)
     prove then.ledger.total(end - 1) == counted_in(day.receipts, end - 1, then.now())
   }
-}
-
-pub fn Reading.lacking(self) -> Text? {
-  if @gaps.is_empty() { return none }
-
-  texts = @gaps.map(gap => gap.text())
-  format.names(texts.map(text => text[..]))
 }
 
 pub data Row { period: Period, as_read: Reading, now: Reading }

@@ -1,3 +1,4 @@
+import ../rules/sales { Store }
 import ../sim/meddling { Meddling, meddle }
 import ../sim/opening
 
