@@ -11,9 +11,21 @@
   --copy: light-dark(#8b3fd9, #c49bff);
   --silence: light-dark(#e3a800, #e8c04a);
   --missing: light-dark(#7b8794, #8793a1);
+  --as-read: light-dark(#c3cad2, #4a535e);
+  --since: light-dark(#3d4b5c, #c9d3df);
   --hatching: repeating-linear-gradient(135deg, var(--missing) 0 1px, transparent 1px 4px);
   --font-clock: ui-monospace, "SF Mono", Menlo, Consolas, "DejaVu Sans Mono", monospace;
 }
+
+/* An element with one of these classes has that color as its `--tone`, for its own rules to use. */
+.final { --tone: var(--final); }
+.provisional { --tone: var(--provisional); }
+.watermark { --tone: var(--watermark); }
+.late { --tone: var(--late); }
+.copy { --tone: var(--copy); }
+.missing { --tone: var(--missing); }
+.as-read { --tone: var(--as-read); }
+.since { --tone: var(--since); }
 
 /* A high-contrast theme takes away backgrounds and recolors borders. So each view keeps its marks'
    colors with `forced-color-adjust: none`, and these make the faint ones stand out. */
@@ -23,6 +35,8 @@
     --provisional: light-dark(#2b998b, #23897d);
     --silence: light-dark(#946c00, #e8c04a);
     --missing: light-dark(#4b5563, #b4bec9);
+    --as-read: light-dark(#848d97, #77828e);
+    --since: CanvasText;
     --hatching: repeating-linear-gradient(135deg, var(--missing) 0 1.5px, transparent 1.5px 4px);
   }
 

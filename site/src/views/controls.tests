@@ -4,7 +4,7 @@ import ../page_helpers { open_paused, shown_watermark, skip_minutes, text_of }
 with test_tabs
 
 fn copies_dropped(tab: BrowserTab) -> Int {
-  text_of(tab, ".figures .copies .figure").to_int() else panic("it isn't a number")
+  text_of(tab, ".figures .copy .figure").to_int() else panic("it isn't a number")
 }
 
 test "a longer wait stops the watermark, and a shorter one makes it leap ahead" {

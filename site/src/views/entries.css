@@ -5,10 +5,6 @@ li::before { content: ""; flex: none; width: 0.65rem; height: 0.65rem; border-ra
 li span { flex: 1; }
 b { font-size: 1.05rem; }
 
-.final { --tone: var(--final); }
-.provisional { --tone: var(--provisional); }
-.watermark { --tone: var(--watermark); }
-.late { --tone: var(--late); }
 .late b { color: var(--late); }
 li.sum { border-top: 2px solid var(--foreground); font-weight: 600; }
 .sum b { font-size: 1.4rem; }

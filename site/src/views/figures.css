@@ -6,11 +6,6 @@
 }
 
 .figures > div { padding-inline-start: 0.75rem; border-inline-start: 3px solid var(--tone); }
-.watermark { --tone: var(--watermark); }
-.final { --tone: var(--final); }
-.missing { --tone: var(--missing); }
-.late { --tone: var(--late); }
-.copies { --tone: var(--copy); }
 
 dd { margin: 0; }
 dt, .note { color: var(--muted-foreground); font-size: 0.8rem; font-weight: 400; }

@@ -20,7 +20,7 @@ pub view Figures(day: Day) {
     <Figure class="late" title="Added after final" figure={format.dollars(@corrected_cents)}>
       "in {day.pipeline.ledger.corrections.size.with_noun("correction", "corrections")}"
     </Figure>
-    <Figure class="copies" title="Duplicates dropped" figure={day.copies_dropped.with_commas()}>
+    <Figure class="copy" title="Duplicates dropped" figure={day.copies_dropped.with_commas()}>
       "{day.pipeline.ledger.counted.size.with_noun("sale", "sales")} counted once"
     </Figure>
   </dl>

@@ -1,18 +1,13 @@
 section { display: grid; grid-template-columns: minmax(0, 1fr); align-content: start; gap: 0.6rem; }
 h3 { margin: 0; font-size: 0.95rem; }
 
-.as-read { --tone: light-dark(#c3cad2, #4a535e); }
-.added { --tone: var(--missing); }
-.late { --tone: var(--late); }
-.provisional { --tone: var(--provisional); }
-.since { --tone: light-dark(#3d4b5c, #c9d3df); }
-
 figure { display: grid; margin: 0; }
 .labels, figcaption { margin: 0.15rem 0; color: var(--muted-foreground); font-size: 0.72rem; }
 .labels { display: flex; justify-content: space-between; }
 svg { width: 100%; height: 2.8rem; }
 .is-flat { margin-bottom: -1.4rem; }
 rect { fill: var(--tone); }
+rect.added { fill: var(--missing); }
 polygon { fill: color-mix(in srgb, var(--missing) 18%, transparent); }
 .parts { display: flex; gap: 2px; height: 1.4rem; }
 .parts i { min-width: 2px; background: var(--tone); }
@@ -23,7 +18,5 @@ footer { display: flex; justify-content: end; margin-top: 0.25rem; }
 
 @media (forced-colors: active) {
   .parts { forced-color-adjust: none; }
-  .as-read { --tone: light-dark(#848d97, #77828e); }
-  .since { --tone: CanvasText; }
   polygon { stroke: var(--missing); vector-effect: non-scaling-stroke; }
 }
