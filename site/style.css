@@ -1,4 +1,5 @@
 @import "stet/look";
+@import "./marks.css";
 
 @palette { color: #0f766e; gray: cool }
 

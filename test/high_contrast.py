@@ -30,15 +30,15 @@ PICTURES = [
         ".part.missing": ".legend .swatch.missing",
     },
     {
-        ".lane .on_the_way": ".legend .on-the-way",
-        ".lane .on_time:not(.copied)": ".legend .dot.final:not(.copied)",
+        ".lane .on_the_way": ".legend .on_the_way",
+        ".lane .on_time:not(.copied)": ".legend .on_time:not(.copied)",
         ".lane .late:not(.copied)": ".legend .dot.late",
         ".lane .on_time.copied": ".legend .copied",
         ".lane .unheard:not(.is-idle)": ".legend .unheard",
     },
     {
-        ".packet:not(.copy, .heartbeat)": ".legend .sale",
-        ".packet.heartbeat": ".legend .heartbeat",
+        ".lane .packet:not(.copy, .heartbeat)": ".legend .with-wire:not(.copy)",
+        ".lane .packet.heartbeat": ".legend .heartbeat",
     },
     {
         **{f".series-{n} polyline": f".key .series-{n}::before" for n in range(3)},
@@ -137,7 +137,7 @@ class Page:
         self.ink_of(".minute[aria-label^='09:15'] .late")
         for place in range(1, 5):
             self.ink_of(f".parts i:nth-child({place})")
-        self.check_picture({".legend .sale": None, ".legend .copy": None})
+        self.check_picture({".legend .with-wire:not(.copy)": None, ".legend .copy": None})
         self.expect_readable("the picked row's name", self.call("findText", ".row-link[aria-current=true]"))
 
     def check_everything(self):
@@ -168,7 +168,10 @@ def faults_in(theme):
         page.press("Mall connected", *["Skip 1 min"] * 4, "Summit connected", "Skip 1 min")
         page.press("Retry storm", "09:28, ")
         page.check_picture({".lane .unheard.is-idle": None, ".lane .unheard:not(.is-idle)": None})
-        page.check_picture({".packet.copy": ".legend .copy", ".packet:not(.copy, .heartbeat)": None})
+        page.check_picture({
+            ".lane .packet.copy": ".legend .copy",
+            ".lane .packet:not(.copy, .heartbeat)": None,
+        })
         page.check_everything()
 
         page.press("09:25, ", "made in this minute", "09:00 hour")

@@ -25,10 +25,6 @@
 .added { color: var(--late); font-size: 0.7rem; font-weight: 600; }
 
 .part { flex: none; margin-inline: 14%; transition: height 0.25s, background-color 0.5s; }
-.counted { background-color: var(--final); }
-.late { background-color: var(--late); }
-.missing { background: var(--hatching); }
-.is-provisional .counted { background-color: var(--provisional); }
 .is-provisional .total { color: var(--muted-foreground); font-style: italic; font-weight: 400; }
 
 .name { margin-top: 0.25rem; font-weight: 600; }
@@ -37,7 +33,6 @@
 .is-corrected .state { color: var(--late); }
 
 @media (forced-colors: active) {
-  .part { forced-color-adjust: none; }
   .minute { forced-color-adjust: auto; border: 0; border-left: 1px dotted; }
   .minute[aria-pressed="true"] { border: 3px solid Highlight; padding-block: calc(2.1rem - 3px) calc(0.3rem - 3px); }
 }

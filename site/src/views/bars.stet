@@ -37,6 +37,7 @@ pub view Bars(day: Day, frame: Frame) {
 view Bar(column: Column, scale: Int, span: Int) {
   live minute = column.minute
   live added = @minute.corrected_cents()
+  live counted_tone: Literal = if @minute.first is none { "provisional" } else { "final" }
 
   fn height(cents: Int) -> F64 { 100.0 * F64(cents) / F64(scale) }
 
@@ -51,9 +52,15 @@ view Bar(column: Column, scale: Int, span: Int) {
     <span class="pile">
       if @added > 0 { <span class="added">"+{format.dollars(@added)}"</span> }
       <span class="total">{format.dollars(@minute.cents)}</span>
-      <span class="part missing" style.height="{height(column.sold_cents - @minute.cents)}%"></span>
-      <span class="part late" style.height="{height(@added)}%"></span>
-      <span class="part counted" style.height="{height(@minute.cents - @added)}%"></span>
+      <span
+        class="part fill missing"
+        style.height="{height(column.sold_cents - @minute.cents)}%"
+      ></span>
+      <span class="part fill late" style.height="{height(@added)}%"></span>
+      <span
+        class="part fill counted {@counted_tone}"
+        style.height="{height(@minute.cents - @added)}%"
+      ></span>
     </span>
     <span class="name">{format.minute_name(@minute.number)}</span>
     <span class="state">

@@ -71,11 +71,11 @@ test "the shading starts at a store's newest timestamp, and its silence at its l
 test "when the day is over, no heartbeat is left on a line" {
   set_time_limit(120s)
   tab = open_paused()
-  expect tab.count(css(".packet.heartbeat")) == 2
+  expect tab.count(css(".lane .packet.heartbeat")) == 2
   tab.click("End the day")
   expect shown_clock(tab) == "17:00:53"
   expect text_of(tab, ".readout li:first-child").ends_with(", 2.31% short")
-  expect tab.count(css(".packet")) == 0
+  expect tab.count(css(".lane .packet")) == 0
 }
 
 // A day doesn't wait for copies, so with no wait, or an upload at closing, some are still in

@@ -8,7 +8,7 @@ test "the key says what the blue mark is" {
 }
 
 test "the key says what the green and purple dots on a line are" {
-  expect text_of(open_paused(), ".legend li:has(.traveling)")
+  expect text_of(open_paused(), ".legend li:has(.with-wire)")
     == "A sale traveling on a line | A copy traveling on a line"
 }
 
