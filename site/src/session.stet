@@ -31,7 +31,7 @@ pub live is_playing = not @is_paused and not @day.is_over()
 pub live smooth_now = F64(@day.now()) + @part_second
 
 task play {
-  run while @is_playing and not hold_still.running
+  run while @is_playing and not press.hold_day.running
 
   var last_frame = await Window.next_frame()
   loop {
@@ -44,13 +44,6 @@ task play {
     @part_second = due - F64(seconds)
     if seconds > 0 { @day.run(seconds) }
   }
-}
-
-// The day waits for the press that has just begun, so that it can't move what's being pressed.
-pub action hold_still() {
-  skip if running
-
-  await press.wait_for_end()
 }
 
 pub fn toggle_pause() {

@@ -1,8 +1,10 @@
 // Copies a message for the analyst.
 import icons { Icon }
 import widgets/toasts
-import ../session
+import ../press
 
+// The browser may be slow to copy. A click that comes meanwhile waits its turn, since skipping it
+// would leave the earlier reply on the clipboard.
 action copy_reply(reply: Text) {
   queue if running
 
@@ -14,7 +16,7 @@ action copy_reply(reply: Text) {
 }
 
 pub view ReplyButton(reply: Str, children: view()) {
-  <button on.pointerdown={session.hold_still()} on.click={copy_reply(reply)}>
+  <button on.pointerdown={press.hold_day()} on.click={copy_reply(reply)}>
     <Icon name={icons.clipboard}/>children()
   </button>
 }

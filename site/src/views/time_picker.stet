@@ -28,7 +28,7 @@ pub view TimePicker(now: Seconds) {
   action choose_on_leaving() {
     restart if running
 
-    await until not press.is_down
+    await press.wait_if_down()
     choose_typed()
   }
 

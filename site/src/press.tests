@@ -1,7 +1,7 @@
 // A press does what its control says, though the page may change as it lands. These run in
 // Chromium, since it takes a layout for a control to move.
 import test_tabs { BrowserTab, css, open_blank_tab, wait }
-import ../page_helpers { copy_account_button, copy_minute_button, shown_clock, text_of }
+import ./page_helpers { copy_account_button, copy_minute_button, shown_clock, text_of }
 
 with test_tabs
 
