@@ -4,6 +4,7 @@ import ./report/minutes
 import ./report/reading { Period }
 import ./rules/sales { Seconds, Store }
 import ./rules/watermark { Policy }
+import ./sim/day { Day }
 import ./sim/incidents { Incident }
 import ./sim/link { Percent }
 import ./sim/opening
@@ -15,11 +16,14 @@ pub table Speed | factor: Int {
   fast          | 60
 }
 
+// What she has picked to look at. It's about one day, so each new day starts it afresh.
+data Picks { minute: Size, read_at: Seconds = opening.read_at, period: Period = :whole_day }
+
+fn opening_picks(fresh: Day) -> Picks { Picks { minute: minutes.most_corrected(fresh) } }
+
 pub var seed = opening.first_seed
 pub var day = opening.morning(@seed)
-pub var inspected = minutes.most_corrected(@day)
-pub var read_at = opening.read_at
-pub var picked = Period.whole_day
+var picks = opening_picks(@day)
 pub var shows_guide = false
 pub var speed = Speed.brisk
 var is_paused = Window.matches_media("(prefers-reduced-motion: reduce)")
@@ -27,6 +31,9 @@ var is_paused = Window.matches_media("(prefers-reduced-motion: reduce)")
 // The day moves in whole seconds. This is how much of the next one has passed, for smooth motion.
 var part_second = 0.0
 
+pub live inspected = @picks.minute
+pub live read_at = @picks.read_at
+pub live picked = @picks.period
 pub live is_playing = not @is_paused and not @day.is_over()
 pub live smooth_now = F64(@day.now()) + @part_second
 
@@ -77,7 +84,7 @@ pub fn call_final(minute: Size) {
 }
 
 pub fn inspect(minute: Size) {
-  @inspected = minute
+  @picks.minute = minute
   Window.scroll_into_view("inspector")
 }
 
@@ -92,10 +99,10 @@ pub fn go_to_minute(minute: Size) {
   Window.focus("inspector")
 }
 
-pub fn set_read_at(second: Seconds) { @read_at = second }
+pub fn set_read_at(second: Seconds) { @picks.read_at = second }
 
 pub fn pick(period: Period) {
-  @picked = period
+  @picks.period = period
   Window.scroll_into_view("account")
 }
 
@@ -104,7 +111,5 @@ pub fn show_guide(is_shown: Bool) { @shows_guide = is_shown }
 pub fn start_new_day() {
   @seed += 1
   @day = opening.morning(@seed)
-  @inspected = minutes.most_corrected(@day)
-  @read_at = opening.read_at
-  @picked = :whole_day
+  @picks = opening_picks(@day)
 }
