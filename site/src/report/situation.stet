@@ -1,12 +1,29 @@
-// Says in plain words what the watermark is doing at this moment, and why.
+// The sentence above the timeline: what the watermark is doing and why, or how the day is ending.
 import ../rules/sales { Store }
 import ../rules/watermark { Policy, Watermark }
+import ../sim/day { Day }
 import ./format
 import ./standing { standing_of }
 
 pub data Situation { headline: Text, detail: Text, is_held: Bool = false }
 
-pub fn describe(watermark: Watermark, policy: Policy) -> Situation {
+pub fn describe(day: Day) -> Situation {
+  if day.is_over() {
+    Situation {
+      headline: "The day is over.",
+      detail: "Every sale has arrived, and its numbers won't change again.",
+    }
+  } else if not day.is_open() {
+    Situation {
+      headline: "The stores have closed.",
+      detail: "They're all connected, and are sending what they have left.",
+    }
+  } else {
+    while_open(day.pipeline.watermark, day.policy)
+  }
+}
+
+fn while_open(watermark: Watermark, policy: Policy) -> Situation {
   slowest = watermark.slowest() else return Situation {
     headline: "Every store is idle.",
     detail: "With no news to go by, the watermark stays where it is until one of them is heard.",
