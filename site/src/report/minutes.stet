@@ -3,10 +3,10 @@ import ../rules/ledger { Final }
 import ../rules/pipeline { Pipeline }
 import ../sim/day { Day }
 
-pub table Status | label: Str {
-  provisional    | "Provisional"
-  final          | "Final"
-  corrected      | "Corrected"
+pub table MinuteState | label: Str {
+  provisional         | "Provisional"
+  final               | "Final"
+  corrected           | "Corrected"
 }
 
 // `cents` is the total now, and `first` is none until the minute is final.
@@ -15,7 +15,7 @@ pub data Minute { key number: Size, cents: Int, first: Final? }
 pub fn summarize(pipeline: Pipeline, number: Size) -> Minute {
   claim result.number == number and result.cents == pipeline.ledger.total(number)
   claim if result.first is some(first) { first == pipeline.ledger.finals.get(number) }
-  claim (result.status() == :provisional) == (pipeline.watermark.time < 60 * (number + 1))
+  claim (result.state() == :provisional) == (pipeline.watermark.time < 60 * (number + 1))
   claim result.corrected_cents()
     == pipeline.ledger.corrections.sum(it => if it.sale.minute() == number {
       it.after - it.before
@@ -30,7 +30,7 @@ pub fn Minute.corrected_cents(self) -> Int {
   if @first is some(first) { @cents - first.cents } else { 0 }
 }
 
-pub fn Minute.status(self) -> Status {
+pub fn Minute.state(self) -> MinuteState {
   if @first is none { :provisional } else if @corrected_cents() == 0 { :final } else { :corrected }
 }
 

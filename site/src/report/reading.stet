@@ -23,13 +23,13 @@ pub fn Period.name(self) -> Text {
   if self is :hour(_) { "{format.minute_name(@start())} hour" } else { "Whole day" }
 }
 
-pub table State | label: Str {
-  not_begun     | "Not begun"
-  provisional   | "Provisional"
-  final         | "Final"
+pub table RowState | label: Str {
+  not_begun        | "Not begun"
+  provisional      | "Provisional"
+  final            | "Final"
 }
 
-pub data Reading { cents: Int, state: State, gaps: List<Gap> }
+pub data Reading { cents: Int, state: RowState, gaps: List<Gap> }
 
 // What a reading of the minutes `start..end` means, in terms of the pipeline at that second.
 pub spec fn Reading.describes(self, then: Pipeline, start: Int, end: Int) -> Bool {

@@ -12,7 +12,7 @@ fn note_down(day: Day, start: Int, end: Int) -> Reading {
     minutes: finals.count(minute => watermark.source(store).latest < 60 * minute + 60),
   })
 
-  var state = State.provisional
+  var state = RowState.provisional
   if finals == minutes { state = :final }
   if day.now() < 60 * start { state = :not_begun }
   Reading {

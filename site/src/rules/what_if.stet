@@ -14,8 +14,6 @@ part proofs/what_if
 // what arrived after that.
 pub data Score { final_minutes: Int = 0, total_delay: Int = 0, late_cents: Int = 0 }
 
-// Only a day's own `minutes` are scored. The clock runs on after closing time until the last sale
-// is in, and the empty minutes that go final meanwhile would flatter the mean.
 // What a score means, in terms of a real ledger.
 pub spec fn Score.describes(self, ledger: Ledger, minutes: Int) -> Bool {
   @final_minutes == min(ledger.finals.size, minutes)
@@ -29,6 +27,8 @@ spec fn delay_of(finals: [Final], count: Int) -> Int {
   delay_of(finals, count - 1) + finals[count - 1].at - 60 * count
 }
 
+// Only a day's own `minutes` are scored. The clock runs on after closing time until the last sale
+// is in, and the empty minutes that go final meanwhile would flatter the mean.
 pub fn Score.of(ledger: Ledger, minutes: Size) -> Score {
   claim result.describes(ledger, minutes)
 

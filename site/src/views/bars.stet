@@ -42,8 +42,8 @@ view Bar(column: Column, scale: Int, span: Int) {
   fn height(cents: Int) -> F64 { 100.0 * F64(cents) / F64(scale) }
 
   <button
-    class="plain minute is-{@minute.status().name}"
-    aria-label="{format.minute_name(@minute.number)}, {@minute.status().name}, {format.dollars(@minute.cents)}"
+    class="plain minute is-{@minute.state().name}"
+    aria-label="{format.minute_name(@minute.number)}, {@minute.state().name}, {format.dollars(@minute.cents)}"
     aria-pressed={@minute.number == session.inspected}
     on.click={session.inspect(@minute.number)}
     style.left="{percent_of(60 * @minute.number, span)}%"
@@ -64,8 +64,8 @@ view Bar(column: Column, scale: Int, span: Int) {
     </span>
     <span class="name">{format.minute_name(@minute.number)}</span>
     <span class="state">
-      if @minute.status() == :final { <Icon name={icons.check}/> }
-      {@minute.status().label}
+      if @minute.state() == :final { <Icon name={icons.check}/> }
+      {@minute.state().label}
     </span>
   </button>
 }

@@ -22,7 +22,7 @@ test "an outage's corrections are listed when its store comes back" {
   expect tab.count(css("#corrections .gain")) > 5
 }
 
-test "a correction leads to its minute's history" {
+test "a correction leads to its minute's panel" {
   tab = open_paused()
   tab.click(css("#corrections td button", text: "09:19"))
   expect text_of(tab, "#inspector .late") == "1 sale from Downtown, slow on the network +$23.56"

@@ -1,4 +1,4 @@
-// The history of the chosen minute.
+// The panel for one minute: how its total got to where it is.
 import icons { Icon }
 import ../report/explanation { Explanation, explain, how_called }
 import ../report/format
@@ -15,7 +15,7 @@ import ./warning { Warning }
 
 fn question(minute: Minute) -> Text {
   name = format.minute_name(minute.number)
-  match minute.status() {
+  match minute.state() {
     :provisional => "When will {name} be final?"
     :final => "Has {name} changed?"
     :corrected => "Why did {name} change?"
@@ -46,7 +46,7 @@ pub view Inspector(day: Day, number: Size) {
       </button>
     </header>
     <GrowthChart growth={Growth.of(day, number)} first={@answer.minute.first}/>
-    <History answer={@answer}/>
+    <Breakdown answer={@answer}/>
     if @answer.minute.first is none { <CallButton day={day} minute={number}/> }
     if @answer.warning() is some(text) { <Warning>{text}</Warning> }
     if @answer.missing_cents > 0 {
@@ -62,7 +62,7 @@ pub view Inspector(day: Day, number: Size) {
   </section>
 }
 
-view History(answer: Explanation) {
+view Breakdown(answer: Explanation) {
   <Entries>
     if answer.minute.first is some(first) {
       <Entry class="final" amount={format.dollars(first.cents)}>

@@ -2,26 +2,26 @@
 import fields
 import extra/data_table { Query, column }
 import ../report/format
-import ../report/minutes { Minute, Status }
+import ../report/minutes { Minute, MinuteState }
 import ../session
 import ../sim/day { Day }
 import ./table_panel { TablePanel }
 
-data Row { number: Size, name: Text, status: Status, first: Int?, added: Int, total: Int }
+data Row { number: Size, name: Text, state: MinuteState, first: Int?, added: Int, total: Int }
 Row is fields.Fields
 
 fn row_for(minute: Minute) -> Row {
   Row {
     number: minute.number,
     name: format.minute_name(minute.number),
-    status: minute.status(),
+    state: minute.state(),
     first: minute.first?.cents,
     added: minute.corrected_cents(),
     total: minute.cents,
   }
 }
 
-table tone(status: Status) -> Literal {
+table tone(state: MinuteState) -> Literal {
   :provisional => "muted"
   :final       => "success"
   :corrected   => "warning"
@@ -31,7 +31,7 @@ pub view MinutesTable(day: Day) {
   var query = Query { page_size: 10 }
   live columns = [
     column("name", "Minute"),
-    column("status", "State", cell_class: "card-top"),
+    column("state", "State", cell_class: "card-top"),
     column("first", "First final", searchable: false),
     column("added", "Added", searchable: false),
     column("total", "Total now", searchable: false),
@@ -50,7 +50,7 @@ pub view MinutesTable(day: Day) {
     view cell(row, field) {
       match field {
         "name" => <button class="link" on.click={session.inspect(row.number)}>{row.name}</button>
-        "status" => <span class="badge {tone(row.status)}">{row.status.label}</span>
+        "state" => <span class="badge {tone(row.state)}">{row.state.label}</span>
         "first" => if row.first is some(cents) { {format.dollars(cents)} } else { "–" }
         "added" => if row.added > 0 {
           <span class="gain">"+{format.dollars(row.added)}"</span>

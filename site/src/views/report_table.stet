@@ -2,7 +2,7 @@
 import fields
 import extra/data_table { column }
 import ../report/format
-import ../report/reading { Reading, Row, State }
+import ../report/reading { Reading, Row, RowState }
 import ../rules/sales { Seconds }
 import ../session
 import ../sim/day { Day }
@@ -43,7 +43,7 @@ pub view ReportTable(day: Day, read_at: Seconds) {
   </data_table.Table>
 }
 
-table tone(state: State, is_whole: Bool) -> Literal {
+table tone(state: RowState, is_whole: Bool) -> Literal {
   :final | true  => "success"
   :final | false => "warning"
   _      | _     => "muted"

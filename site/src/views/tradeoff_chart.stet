@@ -19,7 +19,7 @@ pub view TradeoffChart(day: Day) {
     <div class="plot">
       <Grid chart={@chart}/>
       for index, curve in @chart.curves {
-        <Line class="series-{index}" chart={@chart} curve={curve} policy={day.policy}/>
+        <PlottedCurve class="series-{index}" chart={@chart} curve={curve} policy={day.policy}/>
       }
       <i
         class="actual"
@@ -58,7 +58,7 @@ view Grid(chart: Chart) {
   }
 }
 
-view Line(chart: Chart, curve: Curve, policy: Policy, ...div) {
+view PlottedCurve(chart: Chart, curve: Curve, policy: Policy, ...div) {
   live points = curve.choices.map(it => "{chart.x(it.point)},{chart.y(it.point)}").join(" ")
 
   <div class="curve" class.is-chosen={curve.idle_after == policy.idle_after} ...>
