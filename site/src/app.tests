@@ -1,8 +1,38 @@
 import test_tabs { BrowserTab, css, open_blank_tab, open_tab, wait }
-import ./page_helpers { open_paused, pick, read_at, shown_clock, text_of }
+import ./page_helpers {
+  copy_minute, open_paused, pick, read_at, shown_clock, shown_watermark, skip_minutes, text_of,
+}
 import ./rules/sales { Store }
 
 with test_tabs
+
+test "the example in README.md runs as shown, however long the page has played first" {
+  tab = open_tab("/")
+  wait(each(0s, 2340ms))
+  tab.click("Pause")
+  tab.click("New day")
+  expect shown_clock(tab) == "09:24:30"
+
+  tab.click("Mall connected")
+  skip_minutes(tab, 2)
+  expect tab.is_visible("Mall is silent, and holds the watermark.")
+  expect shown_watermark(tab) == "09:23:46"
+
+  skip_minutes(tab, 3)
+  expect text_of(tab, ".store-mall .badge") == "Idle"
+  tab.click("09:25, final, $349.05")
+  expect text_of(tab, "#inspector .lacking") == "It still lacks Mall, so expect more."
+  expect text_of(tab, ".figures .late .figure") == "$820.93"
+
+  tab.click("Mall connected")
+  skip_minutes(tab, 1)
+  expect text_of(tab, ".figures .late .figure") == "$1,002.48"
+  expect copy_minute(tab) == """
+    09:25 was called final at 09:27:30, at $349.05. It's now $363.12, because of what arrived afterward:
+    +$14.07: 1 sale from Mall, held up by an outage
+    A late sale can still correct this total.
+    """
+}
 
 test "the day plays by itself, until it's paused" {
   tab = open_tab("/")
