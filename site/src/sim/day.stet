@@ -40,7 +40,9 @@ pub type Day {
   // These always hold. day/claims.stet and day/past.stet spell them out.
   claim are_lines_sound(@links, @receipts)
   claim are_receipts_in_order(@receipts, @pipeline.watermark.now, @minutes)
-  claim do_receipts_match_ledger(@receipts, @pipeline.ledger)
+  claim are_arrivals_counted(@receipts, @pipeline.ledger)
+  claim do_totals_agree(@receipts, @pipeline.ledger)
+  claim do_corrections_agree(@receipts, @pipeline.ledger)
   claim @cents_on_the_way == cents_yet_to_arrive(@receipts)
   claim is_fully_recorded(@past, @receipts, @pipeline.watermark.now)
   // The other policies are scored on the very seconds and messages that the pipeline has had.

@@ -26,17 +26,24 @@ spec fn are_receipts_in_order(receipts: [Receipt], now: Int, minutes: Int) -> Bo
     }
 }
 
-// Once a sale has arrived, it's counted just as it was rung up. So the receipts, from which the
-// page explains a minute, agree with the books on its total and its corrections.
-spec fn do_receipts_match_ledger(receipts: [Receipt], ledger: Ledger) -> Bool {
+// Once a sale has arrived, it's counted just as it was rung up, and no other sale is.
+spec fn are_arrivals_counted(receipts: [Receipt], ledger: Ledger) -> Bool {
   (every id, receipt in receipts { ledger.counted.has(id) == (receipt.fate != :on_the_way) })
     and (every _, sale in ledger.counted { was_rung_up(receipts, sale) })
     and receipts.size - ledger.counted.size == receipts.count(it => it.fate == :on_the_way)
-    and every minute: Int {
-      late_cents = cents_in(receipts, minute, :late)
-      ledger.total(minute) == cents_in(receipts, minute, :on_time) + late_cents
-        and change_in(ledger.corrections, minute) == late_cents
-    }
+}
+
+// So the receipts, from which the page explains a minute, agree with the books.
+spec fn do_totals_agree(receipts: [Receipt], ledger: Ledger) -> Bool {
+  every minute: Int {
+    ledger.total(minute) == cents_in(receipts, minute, :on_time) + cents_in(receipts, minute, :late)
+  }
+}
+
+spec fn do_corrections_agree(receipts: [Receipt], ledger: Ledger) -> Bool {
+  every minute: Int {
+    change_in(ledger.corrections, minute) == cents_in(receipts, minute, :late)
+  }
 }
 
 spec fn cents_yet_to_arrive(receipts: [Receipt]) -> Int {
